@@ -1,0 +1,74 @@
+// Runs of days, and what "the same dates" are in another year.
+import time { Date }
+
+// A day is a count from 1 January 1970, so that a run of days is a run of numbers.
+pub type Day = time.DayNumber
+
+// A run of days, with both ends included.
+pub data Span { first: Day, last: Day } where first <= last
+
+pub fn date_of(day: Day) -> Date { Date.from_day_number(day) }
+
+pub fn year_of(day: Day) -> Int { date_of(day).year }
+
+// It's none if there's no such date.
+pub fn day_on(year: Int, month: Int, day_of_month: Int) -> Day? {
+  (try Date.of(year, month, day_of_month)).day_number()
+}
+
+pub fn Span.between(one: Day, other: Day) -> Span {
+  Span { first: min(one, other), last: max(one, other) }
+}
+
+pub fn Span.days(self) -> Int { @last - @first + 1 }
+
+pub fn Span.has(self, day: Int) -> Bool { @first <= day <= @last }
+
+pub fn Span.covers(self, other: Span) -> Bool { @first <= other.first and other.last <= @last }
+
+pub fn Span.overlaps(self, other: Span) -> Bool { @first <= other.last and other.first <= @last }
+
+pub fn Span.shared_with(self, other: Span) -> Span? {
+  if not @overlaps(other) { return none }
+  Span { first: max(@first, other.first), last: min(@last, other.last) }
+}
+
+// Returns the shortest span that covers both.
+pub fn Span.joined(self, other: Span) -> Span {
+  Span { first: min(@first, other.first), last: max(@last, other.last) }
+}
+
+pub fn month_around(day: Day) -> Span {
+  month = date_of(day).year_month()
+  Span.between(month.first_day().day_number(), month.last_day().day_number())
+}
+
+pub fn year_around(day: Day) -> Span {
+  whole_years(year_of(day), year_of(day)) else panic("every day is in a year")
+}
+
+pub fn whole_years(first: Int, last: Int) -> Span? {
+  Span.between(try day_on(first, 1, 1), try day_on(last, 12, 31))
+}
+
+pub fn Span.is_whole_months(self) -> Bool {
+  (first, last) = (date_of(@first), date_of(@last))
+  first.day == 1 and last.day == time.days_in_month(last.year, last.month)
+}
+
+// Returns the same dates, beginning in another year. Whole months stay whole, however long their
+// February is. It's none for 29 February alone, in a year that hasn't got one.
+pub fn Span.in_year(self, year: Int) -> Span? {
+  (from, to) = (date_of(@first), date_of(@last))
+  end_year = year + (to.year - from.year)
+  first = day_on(year, from.month, from.day) else try day_on(year, 3, 1)
+  month_end = month_around(try day_on(end_year, to.month, 1)).last
+  last = if @is_whole_months() {
+    month_end
+  } else {
+    day_on(end_year, to.month, to.day) else month_end
+  }
+
+  if first > last { return none }
+  Span { first, last }
+}
