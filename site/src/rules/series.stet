@@ -1,0 +1,69 @@
+// One kind of reading, day by day. A missing day is none and never zero, so no code can count it as
+// dry or cold without saying so.
+import ./calendar { Day, Span }
+
+// A reading is a whole number of its unit's smallest step, such as a tenth of a degree. So two
+// readings are either equal or not, and a tie is exact.
+pub type Reading = Int where -100_000 <= it <= 100_000
+
+// The running totals let a brush add up a hundred years at each move of the pointer.
+pub type Series {
+  pub readonly first: Day,
+  pub readonly readings: List<Reading?>,
+  sums: List<Int>,
+  counts: List<Int>,
+}
+  claim @sums.size == @readings.size + 1 and @counts.size == @readings.size + 1
+  claim every end in 0..=@readings.size { @sums[end] == @readings[..end].sum(amount) }
+  claim every end in 0..=@readings.size { @counts[end] == @readings[..end].count(is_measured) }
+
+// The sum of a span's readings, how many days they came from, and how many days have none.
+pub data Tally { sum: Int, measured: Int, missing: Int }
+
+fn amount(reading: Reading?) -> Int { reading else 0 }
+
+fn is_measured(reading: Reading?) -> Bool { reading is not none }
+
+pub fn Series.new(first: Day, take readings: List<Reading?>) -> Series {
+  claim result.first == first and result.readings == readings
+
+  var sums: List<Int> = [0], counts: List<Int> = [0]
+  for at, reading in readings {
+    sums.push(sums[at] + amount(reading))
+    counts.push(counts[at] + if is_measured(reading) { 1 } else { 0 })
+  }
+
+  Series { first, readings, sums, counts }
+}
+
+// A day before the first reading or after the last is missing too.
+pub fn Series.on(self, day: Int) -> Reading? {
+  if @first <= day < @first + @readings.size { @readings[day - @first] } else { none }
+}
+
+// Returns how many of the readings come before this day.
+fn Series.position(self, day: Int) -> Int { (day - @first).clamp(0, @readings.size) }
+
+pub fn Series.during(self, span: Span) -> [Reading?] {
+  @readings[@position(span.first)..@position(span.last + 1)]
+}
+
+pub fn Series.tally(self, span: Span) -> Tally {
+  claim result.sum == @during(span).sum(amount)
+  claim result.measured == @during(span).count(is_measured)
+  claim result.measured + result.missing == span.days() and result.missing >= 0
+  claim (result.missing == 0) == every day in span.first..=span.last { @on(day) is not none }
+
+  (from, to) = (@position(span.first), @position(span.last + 1))
+  measured = @counts[to] - @counts[from]
+  Tally { sum: @sums[to] - @sums[from], measured, missing: span.days() - measured }
+}
+
+// Divides to the nearest whole number. A half goes away from zero.
+pub fn divide_rounded(sum: Int, count: Int) -> Int {
+  require count > 0
+  claim -count <= 2 * (result * count - sum) <= count
+
+  nearest = (2 * sum.abs() + count) / (2 * count)
+  if sum < 0 { -nearest } else { nearest }
+}
