@@ -1,0 +1,89 @@
+// What's normal for the season. A date's normal comes from all the readings within a week of it, in
+// each year of a baseline, so that one odd day doesn't put a notch in it.
+import ./calendar { Day, Span, date_of, whole_years }
+import ./series { Series }
+import ./station { Measure, Station }
+
+const days_each_side = 7
+const dates_in_year = 366
+const days_before_month = [0, 31, 60, 91, 121, 152, 182, 213, 244, 274, 305, 335]
+
+// Nine highs in ten are at or below `warm_high`, and nine lows in ten at or above `cold_low`.
+// A field is none if the baseline has no such reading at that time of year.
+pub data Normal { mean: F64?, high: F64?, low: F64?, rain: F64?, warm_high: Int?, cold_low: Int? }
+
+pub type Normals { by_date: List<Normal> }
+
+// Returns a day's place in a leap year, so that 1 March has the same place in every year.
+fn place_in_year(day: Day) -> Int {
+  date = date_of(day)
+  days_before_month[date.month - 1] + date.day - 1
+}
+
+pub fn Normals.new(station: Station, baseline: Span) -> Normals {
+  var days_by_date = List.filled(dates_in_year, List<Int>())
+  for day in baseline.first..=baseline.last { days_by_date[place_in_year(day)].push(day) }
+  by_date =
+    List.filled_by(dates_in_year, place => normal_of(station, days_near(days_by_date, place)))
+  Normals { by_date }
+}
+
+fn days_near(days_by_date: [List<Int>], place: Int) -> List<Int> {
+  var days = List<Int>()
+  for near in place - days_each_side..=place + days_each_side {
+    days.extend(days_by_date[near.floor_mod(dates_in_year)])
+  }
+
+  days
+}
+
+fn normal_of(station: Station, days: [Int]) -> Normal {
+  highs = readings_on(station.highs, days)
+  lows = readings_on(station.lows, days)
+  Normal {
+    mean: average(readings_on(station.series(:mean), days)).map(sum => sum / 2.0),
+    high: average(highs),
+    low: average(lows),
+    rain: average(readings_on(station.rain, days)),
+    warm_high: highs.sorted().get(highs.size - 1 - highs.size / 10),
+    cold_low: lows.sorted().get(lows.size / 10),
+  }
+}
+
+fn readings_on(series: Series, days: [Int]) -> List<Int> { days.filter_map(day => series.on(day)) }
+
+fn average(readings: [Int]) -> F64? {
+  if readings.is_empty() { none } else { F64(readings.sum()) / F64(readings.size) }
+}
+
+pub fn Normals.on(self, day: Day) -> Normal { @by_date[place_in_year(day)] }
+
+fn Normal.measure(self, measure: Measure) -> F64? {
+  match measure {
+    :mean => @mean
+    :high => @high
+    :low => @low
+    :rain => @rain
+  }
+}
+
+// Returns the normal mean temperature or total of rain for a run of dates.
+pub fn Normals.figure(self, measure: Measure, span: Span) -> Int? {
+  var total = 0.0
+  for day in span.first..=span.last { total += try @on(day).measure(measure) }
+  figure = if measure == :rain { total } else { total / F64(span.days()) }
+  figure.round().to_int()
+}
+
+// Returns the 30-year periods that weather services use, such as 1991 to 2020, which lie within a
+// station's record. The latest is first.
+pub fn standard_baselines(station: Station) -> List<Span> {
+  var baselines = List<Span>()
+  for year in reverse station.first_year()..=station.last_year() {
+    if year % 10 == 1 and whole_years(year, year + 29) is some(span) and station.span.covers(span) {
+      baselines.push(span)
+    }
+  }
+
+  baselines
+}
