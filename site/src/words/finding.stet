@@ -1,0 +1,154 @@
+// The answer to "Is this unusual?", in sentences that a reporter could print.
+import ../rules/calendar { Span }
+import ../rules/ranking { Place, Ranked, Ranking }
+import ../rules/station { Measure, Station }
+import ../rules/units { Units }
+import ./phrases { listed, ordinal, span_text, years_text }
+
+const fewest_years_to_judge = 10
+const most_years_to_name = 5
+
+pub table Rarity | label: Str {
+  very_unusual   | "Very unusual"
+  unusual        | "Unusual"
+  ordinary       | "Not unusual"
+  unknown        | "Not enough readings to say"
+}
+
+pub type Leaning = warm | cold | wet | dry
+
+pub data Finding {
+  headline: Text,
+  details: List<Text>,
+  rarity: Rarity = :unknown,
+  leaning: Leaning? = none,
+}
+
+// What's being asked. `normal` is the normal figure for the selected dates, over the `baseline`.
+pub data Question { selection: Span, measure: Measure, normal: Int?, baseline: Span }
+
+pub table leaning_of(measure: Measure, is_high: Bool) -> Leaning {
+  :rain | true  => :wet
+  :rain | false => :dry
+  _     | true  => :warm
+  _     | false => :cold
+}
+
+table comparative(leaning: Leaning) -> Str {
+  :warm => "warmer"
+  :cold => "colder"
+  :wet  => "wetter"
+  :dry  => "drier"
+}
+
+pub table superlative(leaning: Leaning) -> Str {
+  :warm => "warmest"
+  :cold => "coldest"
+  :wet  => "wettest"
+  :dry  => "driest"
+}
+
+table figure_name(measure: Measure) -> Str {
+  :mean => "mean temperature"
+  :high => "average high"
+  :low  => "average low"
+  :rain => "total rainfall"
+}
+
+pub fn answer(station: Station, question: Question, ranking: Ranking) -> Finding {
+  own = ranking.find(question.selection) else return too_patchy(station, question)
+  var details: List<Text> = [figure_sentence(station.units, question, own.figure)]
+  if ranking.ranked.size == 1 {
+    headline = "{span_text(question.selection)} has no other year to be ranked against"
+    return Finding { headline, details: details + left_out_sentences(ranking) }
+  }
+
+  place = ranking.place_of(own.figure)
+  if place.is_tied() { details.push(tie_sentence(ranking, own)) }
+  details.push(since_sentence(station.units, question.measure, ranking, own))
+  Finding {
+    headline: headline_of(question, place, ranking.ranked.size),
+    details: details + left_out_sentences(ranking),
+    rarity: rarity_of(place, ranking.ranked.size),
+    leaning: leaning_of(question.measure, place.is_nearer_top()),
+  }
+}
+
+fn too_patchy(station: Station, question: Question) -> Finding {
+  tally = station.series(question.measure).tally(question.selection)
+  days = question.selection.days()
+  var details: List<Text> = [
+    if days == 1 {
+      "A reading is missing for that day."
+    } else {
+      "Readings are missing for {tally.missing.with_commas()} of its {days.with_commas()} days."
+    },
+  ]
+  if question.measure == :rain and tally.sum > 0 {
+    details.push("At least {station.units.show(:rain, tally.sum)} fell.")
+  }
+
+  Finding { headline: "{span_text(question.selection)} can’t be ranked", details }
+}
+
+// Returns words such as "3rd warmest" or "driest".
+pub fn place_text(measure: Measure, place: Place) -> Text {
+  word = superlative(leaning_of(measure, place.is_nearer_top()))
+  if place.from_nearer_end() == 1 { word } else { "{ordinal(place.from_nearer_end())} {word}" }
+}
+
+fn headline_of(question: Question, place: Place, years: Int) -> Text {
+  (verb, noun) = match question.measure {
+    :high => ("had", " highs")
+    :low => ("had", " lows")
+    :mean | :rain => ("was", "")
+  }
+
+  standing =
+    "{if place.is_tied() { "tied for" } else { verb }} the {place_text(question.measure, place)}"
+  "{span_text(question.selection)} {standing}{noun} of {years} years"
+}
+
+// The years that tie count too, since a dry day that ties with sixty others is nothing special.
+fn rarity_of(place: Place, years: Int) -> Rarity {
+  as_extreme = place.from_nearer_end() - 1 + place.sharing
+  if years < fewest_years_to_judge { return :unknown }
+  if as_extreme * 20 <= years { return :very_unusual }
+  if as_extreme * 10 <= years { :unusual } else { :ordinary }
+}
+
+fn figure_sentence(units: Units, question: Question, figure: Int) -> Text {
+  quantity = question.measure.quantity
+  opening = "The {figure_name(question.measure)} was {units.show(quantity, figure)}"
+  normal = question.normal else return "{opening}."
+  the_normal = "the {years_text(question.baseline)} normal"
+  if figure == normal { return "{opening}, the same as {the_normal}." }
+  side = if figure > normal { "above" } else { "below" }
+  "{opening}, which is {units.show(quantity, (figure - normal).abs())} {side} {the_normal}."
+}
+
+fn tie_sentence(ranking: Ranking, own: Ranked) -> Text {
+  others = ranking.ranked.filter(year => year.figure == own.figure and year != own)
+  if others.size > most_years_to_name { return "That ties with {others.size} other years." }
+  "That ties with {listed(others.map(year => years_text(year.run.span)))}."
+}
+
+fn since_sentence(units: Units, measure: Measure, ranking: Ranking, own: Ranked) -> Text {
+  is_high = ranking.place_of(own.figure).is_nearer_top()
+  word = comparative(leaning_of(measure, is_high))
+  earlier = ranking.ranked.filter(year => year.run.year < own.run.year)
+  rival = earlier.last_where(year => if is_high {
+    year.figure > own.figure
+  } else {
+    year.figure < own.figure
+  }) else return "No earlier year in the ranking was {word}."
+
+  "These dates were last {word} in {years_text(rival.run.span)}, at {units.show(measure.quantity, rival.figure)}."
+}
+
+fn left_out_sentences(ranking: Ranking) -> List<Text> {
+  years = ranking.left_out.map(year => years_text(year.run.span))
+  if years.is_empty() { return [] }
+  subject = if years.size > most_years_to_name { "{years.size} years" } else { listed(years) }
+  ["{subject} {if years.size == 1 { "is" } else { "are" }} left out for missing days."]
+}

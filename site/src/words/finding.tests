@@ -1,0 +1,49 @@
+import ../rules/examples { dates, mild, mild_station, only }
+import ../rules/ranking { rank }
+import ../rules/station { Weather }
+
+fn ask(date: Str, measure: Measure, normal: Int?) -> Finding {
+  record = dates("2001-01-01", "2021-12-31")
+  station = mild_station(record, [
+    (only("2003-06-01"), Weather { ..mild, high: 400 }),
+    (only("2005-06-01"), Weather { ..mild, high: 360 }),
+    (only("2008-06-01"), Weather {}),
+    (only("2010-06-01"), Weather { ..mild, high: 300 }),
+    (only("2012-06-01"), Weather { ..mild, high: 300, rain: 0 }),
+    (only("2020-06-01"), Weather { high: 500, low: 50, rain: 5 }),
+  ])
+  question = Question { selection: only(date), measure, normal, baseline: record }
+  answer(station, question, rank(station, measure, :usual, question.selection))
+}
+
+test "a tie is called a tie, and the last warmer year is an earlier one" {
+  finding = ask("2012-06-01", :mean, 155)
+  expect finding.headline == "1 Jun 2012 tied for the 4th warmest of 20 years"
+  expect finding.rarity == :ordinary
+  expect finding.details == [
+    "The mean temperature was 20.0 °C, which is 4.5 °C above the 2001–2021 normal.",
+    "That ties with 2010.",
+    "These dates were last warmer in 2005, at 23.0 °C.",
+    "2008 is left out for missing days.",
+  ]
+}
+
+test "a place is told from its nearer end" {
+  driest = ask("2012-06-01", :rain, 20)
+  expect driest.headline == "1 Jun 2012 was the driest of 20 years"
+    and driest.rarity == :very_unusual
+  expect driest.details[0]
+    == "The total rainfall was 0.0 mm, which is 2.0 mm below the 2001–2021 normal."
+  expect driest.details[1] == "No earlier year in the ranking was drier."
+  expect ask("2020-06-01", :rain, none).rarity == :unusual
+  expect ask("2020-06-01", :low, none).headline == "1 Jun 2020 had the coldest lows of 20 years"
+}
+
+test "a first place that most years share isn't unusual" {
+  finding = ask("2021-06-01", :rain, 20)
+  expect finding.headline == "1 Jun 2021 tied for the wettest of 20 years"
+    and finding.rarity == :ordinary
+  expect finding.details[1] == "That ties with 17 other years."
+}
+
+expect ask("2008-06-01", :rain, 20).headline == "1 Jun 2008 can’t be ranked"
