@@ -1,0 +1,35 @@
+import ../rules/examples { day }
+
+test "the usual marks for a missing day aren't read as no rain" {
+  expect read_cell(each("", " ", "M", "NA", "-9999", "-99.9", "999.9"), :rain, each(Notation.all))
+    == :blank
+}
+
+test "a number is read in its notation's steps" {
+  expect read_cell(" -3,5", :temperature, :metric) == :reading(-35)
+  expect read_cell("0.29", :rain, :us) == :reading(29)
+  expect read_cell("-99", :temperature, :tenths) == :reading(-99)
+  expect read_cell("T", :rain, :us) == :reading(0)
+}
+
+test "what can't be weather isn't a reading" {
+  expect read_cell("85", :temperature, :metric) == :impossible
+  expect read_cell("-1", :rain, :metric) == :impossible
+  expect read_cell("1e300", :rain, :metric) == :impossible
+  expect read_cell("warm", :temperature, :metric) == :unreadable
+}
+
+test "a date can be written in several ways" {
+  cell =
+    each("2026-07-04", "2026/7/4", "20260704", "4.7.2026", "2026-07-04T09:00", "04/07/2026 09:00")
+  expect read_day(cell, :day_first) == day("2026-07-04")
+}
+
+expect read_day("2026-02-30", :day_first) is none and read_day("4/7/26", :day_first) is none
+
+test "the order of day and month is never guessed" {
+  expect date_order(["4/7/2026", "13/7/2026"]) == :day_first
+  expect date_order(["7/4/2026", "7/13/2026"]) == :month_first
+  expect date_order(["4/7/2026", "5/7/2026"]) is none
+  expect date_order(["2026-07-04"]) is not none
+}

@@ -1,0 +1,65 @@
+// Works out which of a table's columns hold what, from the names that weather services give them.
+
+pub type DateColumns = whole(Int) | split(year: Int, month: Int, day: Int)
+
+pub data Columns { date: DateColumns, high: Int?, low: Int?, rain: Int? }
+
+pub const without_header = Columns { date: :whole(0), high: 1, low: 2, rain: 3 }
+
+const high_words = "high tmax tx max maximum maxt maxtemp tempmax maxtemperature"
+const low_words = "low tmin tn min minimum mint mintemp tempmin mintemperature"
+const precipitation_words = "prcp precip precipitation pcpn rr"
+
+// These tell "Max Temp Flag" and "Max wind speed" from the temperature itself.
+const other_words = "flag attributes quality q qc time hours days probability wind gust gusts humidity rh pressure dew apparent soil grass"
+
+// It's none unless the row names a date and at least one kind of reading.
+pub fn from_header(row: [Text]) -> Columns? {
+  columns = Columns {
+    date: try date_columns(row),
+    high: reading_column(row, high_words),
+    low: reading_column(row, low_words),
+    // If a table has both, its precipitation includes melted snow and its rain doesn't.
+    rain: reading_column(row, precipitation_words) else reading_column(row, "rain rainfall"),
+  }
+
+  if columns.high is none and columns.low is none and columns.rain is none { return none }
+  columns
+}
+
+fn date_columns(row: [Text]) -> DateColumns? {
+  if column_called(row, "year") is some(year)
+      and column_called(row, "month") is some(month)
+      and column_called(row, "day") is some(day) {
+    return :split(year, month, day)
+  }
+
+  dated = row.find_where(name => has_any(name, "date datum datetime"))
+  :whole(dated else column_called(row, "day") else try column_called(row, "time"))
+}
+
+fn column_called(row: [Text], wanted: Str) -> Int? {
+  row.find_where(name => name.trim().equals_no_case_ascii(wanted))
+}
+
+fn reading_column(row: [Text], words: Str) -> Int? {
+  row.find_where(name => has_any(name, words) and not has_any(name, other_words))
+}
+
+fn has_any(name: Str, words: Str) -> Bool {
+  letters = name.lower_ascii().bytes.map(byte => if byte is 'a'..='z' { byte } else { ' ' })
+  wanted = words.bytes.words().list()
+  letters.words().list().any(word => wanted.has(word))
+}
+
+// A row may leave off its last cells, and a table may lack a column.
+pub fn cell_at(row: [Text], column: Int?) -> Str {
+  if column is some(at) and at < row.size { row[at] } else { "" }
+}
+
+pub fn Columns.date_in(self, row: [Text]) -> Text {
+  match @date {
+    :whole(at) => cell_at(row, at)
+    :split(year, month, day) => [year, month, day].map(at => cell_at(row, at).trim()).join("-")
+  }
+}
