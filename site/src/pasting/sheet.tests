@@ -1,0 +1,79 @@
+import ../rules/calendar { date_of }
+import ../rules/examples { day }
+import ../rules/units { Units }
+
+fn pasted(text: Str) -> Sheet { read_sheet(text, :metric, day("2027-01-08")) }
+
+test "lines may come in any order, and a date that's skipped is missing" {
+  sheet = pasted("2026-07-04,20,10,0\n\n2026-07-02,21.5,-1,\n2026-07-05,,,\n")
+  expect sheet.first == day("2026-07-02") and sheet.problems.is_empty()
+  expect sheet.days
+    == [Weather { high: 215, low: -10 }, Weather {}, Weather { high: 200, low: 100, rain: 0 }]
+}
+
+test "a table may come from a spreadsheet, a download or a printout" {
+  text = each(
+    "Rain\tDate\tMin\tMax\r\n1.5\t2026-07-14\t10\t20\r\n",
+    "Datum;TX;TN;RR\n14.07.2026;20,0;10,0;1,5",
+    "Town Hall gauge\nYear Month Day Tmax Tmin Rain\n2026   7  14  20  10  1.5",
+    "latitude,longitude\n52,13\n\ntime,temperature_2m_max,temperature_2m_min,precipitation_sum\n2026-07-14,20,10,1.5",
+    "\"NAME\",\"DATE\",\"PRCP\",\"TMAX\",\"TMIN\"\n\"AMES, IA\",\"2026-07-14\",\"1.5\",\"20\",\"10\"",
+  )
+  sheet = pasted(text)
+  expect sheet.first == day("2026-07-14") and sheet.problems.is_empty()
+  expect sheet.days == [Weather { high: 200, low: 100, rain: 15 }]
+}
+
+test "what's doubtful is reported by its line, and counts as missing" {
+  sheet = pasted("""
+    date,high,low,rain
+    2026-07-01,10,20,3
+    2026-07-02,85,10,lots
+    2026-07-03,20,10,0
+    2026-07-03,20,10,9
+    2026-07-03,20,10,0
+    2026-07-04,20,10,0
+    2026-07-04,20,10,0
+    2026-07-05,20,5,10,0
+    2026-07-32,20,10,0
+    9026-07-06,20,10,0
+    1026-07-06,20,10,0
+    """)
+  expect sheet.problems.map(problem => problem.line) == [2, 3, 3, 5, 6, 9, 10, 11, 12]
+  expect sheet.days == [
+    Weather { rain: 30 },
+    Weather { low: 100 },
+    Weather {},
+    Weather { high: 200, low: 100, rain: 0 },
+  ]
+}
+
+test "a blank in a table of spaces doesn't shift the rain into the low" {
+  sheet = pasted("2026-07-01 20 10 3\n2026-07-02 20    3")
+  expect sheet.days.size == 1 and sheet.problems.size == 1
+}
+
+expect pasted("") fails Refusal.unknown_columns
+expect pasted("2026-07-01,3") fails Refusal.unknown_columns
+expect pasted("date,rain\n2026-07-01,M") fails Refusal.no_readings
+expect pasted("4/7/2026,20,10,0") fails Refusal.unclear_dates
+expect pasted("date,rain\n\"2026-07-01,3") fails Refusal.broken_quotes
+
+test "what's written is read back" (readings: List<(i8?, u8?)>) {
+  var text = "date,low,rain\n1970-01-01,1,1"
+  var expected: List<Weather> = [Weather { low: 10, rain: 10 }]
+  for index, (low, rain) in readings {
+    cells = [low.map(it => Int(it)), rain.map(it => Int(it))].map(
+      cell => cell.map(it => Units.metric.number(:rain, it)) else ""
+    )
+    text.add("\n{date_of(index + 1)},{cells.join(",")}")
+    expected.push(Weather { low: low.map(it => Int(it)), rain: rain.map(it => Int(it)) })
+  }
+
+  while expected.last() == Weather {} { expected.pop() }
+  expect pasted(text).days == expected
+}
+
+test "no text makes it panic" (text: Text) {
+  _ = pasted(each(text, "date,high,low,rain\n2026-07-01,{text}")) catch _ { return }
+}
