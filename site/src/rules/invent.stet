@@ -14,7 +14,8 @@ const towns = ["Alder Crossing", "Marrow Falls", "Kestrel Ridge", "Pellam Mills"
 // two.
 type Drift { days: F64 = 0.0, season: F64 = 0.0, wetness: F64 = 0.0, was_wet: Bool = false }
 
-pub fn town(seed: Int) -> Str { towns[seed.floor_mod(towns.size)] }
+// The name says that it's invented, so that a figure can't be quoted without that.
+pub fn town(seed: Int) -> Text { "{towns[seed.floor_mod(towns.size)]} (invented)" }
 
 // A seed gives the same weather in either units, as two sets of instruments would read it.
 pub fn invent(seed: Int, units: Units) -> Station {

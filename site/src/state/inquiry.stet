@@ -1,0 +1,31 @@
+// The dates that are selected, how they're to be judged, and the answer.
+import ../rules/calendar { Span }
+import ../rules/normals { Normals }
+import ../rules/ranking { Ranking, Tolerance, rank }
+import ../rules/station { Measure }
+import ../words/finding { Question, answer }
+import ./source
+
+var chosen: Span? = none
+pub var measure = Measure.mean
+pub var tolerance = Tolerance.usual
+
+pub live selection = @chosen?.shared_with(source.station.span) else source.opening_dates
+pub live baseline = source.station.span
+pub live normals = Normals(source.station, @baseline)
+pub live normal = @normals.figure(@measure, @selection)
+pub live ranking = ranking_by(@measure)
+
+pub live finding = answer(
+  source.station,
+  Question { selection: @selection, measure: @measure, normal: @normal, baseline: @baseline },
+  @ranking,
+)
+
+pub fn ranking_by(measure: Measure) -> Ranking {
+  rank(source.station, measure, @tolerance, @selection)
+}
+
+pub fn select(span: Span) { @chosen = span }
+
+pub fn set_measure(measure: Measure) { @measure = measure }
