@@ -45,12 +45,26 @@ fn normal_of(station: Station, days: [Int]) -> Normal {
     high: average(highs),
     low: average(lows),
     rain: average(readings_on(station.rain, days)),
-    warm_high: highs.sorted().get(highs.size - 1 - highs.size / 10),
-    cold_low: lows.sorted().get(lows.size / 10),
+    warm_high: nth_lowest(highs, highs.size - 1 - highs.size / 10),
+    cold_low: nth_lowest(lows, lows.size / 10),
   }
 }
 
 fn readings_on(series: Series, days: [Int]) -> List<Int> { days.filter_map(day => series.on(day)) }
+
+// This is `readings.sorted().get(position)`. Temperatures have few values, so counting them is
+// several times quicker than sorting.
+fn nth_lowest(readings: [Int], position: Int) -> Int? {
+  lowest = try readings.min()
+  var counts = List.filled((try readings.max()) - lowest + 1, 0), passed = 0
+  for reading in readings { counts[reading - lowest] += 1 }
+  for offset, count in counts {
+    passed += count
+    if passed > position { return lowest + offset }
+  }
+
+  none
+}
 
 fn average(readings: [Int]) -> F64? {
   if readings.is_empty() { none } else { F64(readings.sum()) / F64(readings.size) }

@@ -34,3 +34,8 @@ test "a standard baseline has to lie within the record" {
   expect standard_baselines(mild_station(dates("1961-01-02", "2010-12-31"), []))
     == [dates("1981-01-01", "2010-12-31"), dates("1971-01-01", "2000-12-31")]
 }
+
+test "counting finds what sorting would" (readings: List<i8>, position: u8) {
+  numbers = readings.map(reading => Int(reading))
+  expect nth_lowest(numbers, position) == numbers.sorted().get(position)
+}
