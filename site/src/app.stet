@@ -1,12 +1,15 @@
+import widgets/dialog
 import widgets/toasts
+import ./views/masthead { Masthead }
 import ./views/verdict { Verdict }
 
 view Page() {
   <div class="page">
-    <h1>"Century of Daily Weather"</h1>
+    <Masthead/>
     <main>
       <Verdict/>
     </main>
+    <dialog.ConfirmDialog/>
     <toasts.ToastList/>
   </div>
 }

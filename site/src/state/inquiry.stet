@@ -29,3 +29,6 @@ pub fn ranking_by(measure: Measure) -> Ranking {
 pub fn select(span: Span) { @chosen = span }
 
 pub fn set_measure(measure: Measure) { @measure = measure }
+
+// Dates that suited one station may mean nothing at the next.
+pub fn start_over() { @chosen = none }

@@ -1,9 +1,40 @@
 // Which station's readings the page shows.
-import ../rules/calendar { day_on, month_around }
+import storage
+import ../rules/calendar { Span, day_on, month_around }
 import ../rules/invent { invent }
+import ../rules/units { Units }
+import ./saved { Pasted, Settings }
 
-pub live station = invent(0, :metric)
+live settings = storage.slot("settings", Settings {})
+live pasted = storage.slot<Pasted?>("pasted", none)
 
-// An invented century opens on its last July.
-pub live opening_dates =
-  month_around(day_on(@station.last_year(), 7, 1) else panic("that's a date"))
+pub live seed = @settings.value.seed
+pub live invented_units = @settings.value.units
+pub live pasted_name = @pasted.value.map(readings => copy readings.name)
+pub live shows_pasted = @settings.value.shows_pasted and @pasted_name is not none
+
+pub live station = if @shows_pasted and @pasted.value is some(readings) {
+  readings.station()
+} else {
+  invent(@seed, @invented_units)
+}
+
+// Real readings open on their latest month, and an invented century on its last July.
+pub live opening_dates = if @shows_pasted {
+  Span.between(max(month_around(@station.span.last).first, @station.span.first), @station.span.last)
+} else {
+  month_around(day_on(@station.last_year(), 7, 1) else panic("every year has a July"))
+}
+
+pub fn show_pasted(shows_pasted: Bool) { @settings.change(it => it.shows_pasted = shows_pasted) }
+
+pub fn use_readings(readings: Pasted) {
+  @pasted.set(readings)
+  show_pasted(true)
+}
+
+pub fn forget_readings() { @pasted.set(none) }
+
+pub fn invent_another() { @settings.change(it => it.seed += 1) }
+
+pub fn set_invented_units(units: Units) { @settings.change(it => it.units = units) }

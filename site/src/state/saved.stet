@@ -1,0 +1,33 @@
+// What's kept in the browser between visits.
+import json { Json }
+import ../pasting/sheet { Sheet }
+import ../rules/series { Reading }
+import ../rules/station { Station, Temperature, Weather }
+import ../rules/units { Units }
+
+// `units` are the invented station's. A pasted one has its own.
+pub data Settings { shows_pasted: Bool = false, seed: Int = 0, units: Units = :metric }
+pub Settings is Json
+
+// Each day is a high, a low and the rain. Without field names, a century is about half a megabyte.
+pub data Pasted {
+  name: Text,
+  units: Units,
+  first: Int where -100_000 <= it <= 100_000,
+  days: List<(Temperature?, Temperature?, Reading?)> where not it.is_empty(),
+}
+
+pub Pasted is Json
+
+pub fn Pasted.new(name: Str, units: Units, sheet: Sheet) -> Pasted {
+  Pasted {
+    name,
+    units,
+    first: sheet.first,
+    days: sheet.days.map(day => (day.high, day.low, day.rain)),
+  }
+}
+
+pub fn Pasted.station(self) -> Station {
+  Station(@name, @units, @first, @days.map(((high, low, rain)) => Weather { high, low, rain }))
+}

@@ -1,0 +1,92 @@
+// The page's title, and the choice of station.
+import icons { Icon }
+import widgets/dialog
+import ../rules/invent { town }
+import ../rules/units { Units }
+import ../state/inquiry
+import ../state/saved { Pasted }
+import ../state/source
+import ./paste_dialog { PasteDialog }
+
+pub view Masthead() {
+  var is_pasting = false
+
+  // It's kept here, so that closing the dialog by mistake doesn't lose it.
+  var draft = paste_dialog.Draft {}
+
+  fn accept(readings: Pasted) {
+    source.use_readings(readings)
+    start_over()
+    @is_pasting = false
+    @draft = paste_dialog.Draft {}
+  }
+
+  <header class="masthead">
+    <h1>"Century of Daily Weather"</h1>
+    <div class="row">
+      <StationName/>
+      if source.shows_pasted {
+        <button class="ghost" on.click={forget()}><Icon name={icons.trash}/>"Forget"</button>
+      } else {
+        <InventedControls/>
+      }
+      <button class="primary" on.click={@is_pasting = true}>
+        <Icon name={icons.clipboard_paste}/>"Paste readings"
+      </button>
+    </div>
+  </header>
+  if @is_pasting {
+    <PasteDialog draft={edit @draft} on.accept={accept(value)} on.close={@is_pasting = false}/>
+  }
+}
+
+view StationName() {
+  if source.pasted_name is some(name) {
+    <select
+      aria-label="Station"
+      value={if source.shows_pasted { "pasted" } else { "invented" }}
+      on.change={
+        source.show_pasted(value == "pasted")
+        start_over()
+      }
+    >
+      <option value="pasted">{name}</option>
+      <option value="invented">{town(source.seed)}</option>
+    </select>
+  } else {
+    <strong class="station"><Icon name={icons.map_pin}/>{source.station.name}</strong>
+  }
+}
+
+view InventedControls() {
+  <div class="segmented" role="group" aria-label="Units">
+    for units in Units.all {
+      <button
+        aria-pressed={units == source.invented_units}
+        on.click={source.set_invented_units(units)}
+      >
+        {units.degrees}
+      </button>
+    }
+  </div>
+  <button class="ghost" on.click={source.invent_another()}>
+    <Icon name={icons.dices}/>"Invent another"
+  </button>
+}
+
+fn start_over() { inquiry.start_over() }
+
+action forget() {
+  skip if running
+
+  detail = "They’ll be removed from this browser."
+  if await dialog.confirm(
+    "Forget these readings?",
+    detail,
+    accept: "Forget them",
+    is_destructive: true,
+  ) {
+    source.forget_readings()
+    start_over()
+  }
+}

@@ -1,0 +1,46 @@
+// A small station for the page tests, whose answers can be worked out by hand. It runs from 2020 to
+// 10 June 2025. Every day has a high of 20, a low of 10 and 2 mm of rain, apart from those below.
+import test_tabs { BrowserTab, open_tab }
+import ../rules/calendar { date_of }
+import ../rules/examples { dates }
+
+const exceptions: List<(Text, Text, Text)> = [
+  ("2020-06-01", "2020-06-05", "32,10,2"),  // A hot spell of five days.
+  ("2020-08-01", "2020-08-20", "20,10,0"),  // A dry spell of twenty.
+  ("2021-06-01", "2021-06-10", "18,8,3"),
+  ("2022-06-04", "2022-06-05", ",,"),
+  ("2023-06-01", "2023-06-01", ",,"),
+  ("2023-06-02", "2023-06-04", "32,22,2"),  // A hot spell of three, just after a gap.
+  ("2024-08-01", "2024-08-12", "20,10,0"),  // These would be a dry spell of 25, but for the gap.
+  ("2024-08-13", "2024-08-13", "20,10,"),
+  ("2024-08-14", "2024-08-25", "20,10,0"),
+  ("2025-05-27", "2025-05-31", "20,10,0.9"),  // A dry spell of 14 days begins.
+  ("2025-06-01", "2025-06-01", "32,10,0"),    // A hot spell of four days begins.
+  ("2025-06-02", "2025-06-04", "36,10,0"),
+  ("2025-06-05", "2025-06-09", "24,10,0"),
+  ("2025-06-10", "2025-06-10", "20,10,12"),
+]
+
+fn readings() -> Text {
+  record = dates("2020-01-01", "2025-06-10")
+  var text = "date,high,low,rain"
+  for day in record.first..=record.last {
+    exception = exceptions.first_where(((first, last, _)) => dates(first, last).has(day))
+    text.add("\n{date_of(day)},{if exception is some((_, _, cells)) { cells } else { "20,10,2" }}")
+  }
+
+  text
+}
+
+pub fn paste(tab: BrowserTab, text: Str) {
+  tab.click("Paste readings")
+  tab.paste("Readings", text)
+}
+
+pub fn open_millbrook() -> BrowserTab {
+  tab = open_tab("/")
+  paste(tab, readings())
+  tab.type("Station name", "Millbrook")
+  tab.click("Use these readings")
+  tab
+}

@@ -1,0 +1,50 @@
+import test_tabs { css, open_tab, role }
+import ./millbrook { paste }
+
+with test_tabs
+
+test "the preview shows up the wrong units" {
+  tab = open_tab("/")
+  paste(tab, "DATE,PRCP,TMAX\n2026-07-01,0.25,85\n2026-07-03,T,55")
+  expect tab.texts(css(".problems li")) == ["Line 2: 85 isn’t possible in these units."]
+  tab.type("Written in", "°F and inches")
+  expect tab.count(css(".problems")) == 0
+  expect tab.texts(css(".preview li")) == [
+    "Daytime highs: 55.0 to 85.0 °F, from “TMAX”, with 1 missing",
+    "Night lows: no column found",
+    "Rain: 0.00 to 0.25 in, from “PRCP”, with 1 missing",
+  ]
+  tab.click("Use these readings")
+  tab.click(css("[role=tab]", showing: "Rain"))
+  expect tab.texts(css(".headline")) == ["1–3 Jul 2026 can’t be ranked"]
+  expect tab.texts(css(".details"))
+    == ["Readings are missing for 1 of its 3 days. At least 0.25 in fell."]
+}
+
+test "text that isn't readings is refused, and is still there after Escape" {
+  tab = open_tab("/")
+  paste(tab, "Dear editor")
+  expect tab.has_text(role(:alert), "The columns aren’t clear.")
+    and tab.is_disabled("Use these readings")
+  tab.press("escape")
+  tab.click("Paste readings")
+  expect tab.value("Readings") == "Dear editor"
+}
+
+test "a file can be dropped in" {
+  tab = open_tab("/")
+  tab.click("Paste readings")
+  tab.add_file("gauge.csv", "text/csv", "\u{feff}2026-07-01,20,10,3".bytes)
+  tab.drop_files(css(".drop-zone"), ["gauge.csv"])
+  tab.click("Use these readings")
+  expect tab.texts(css(".headline")) == ["1 Jul 2026 has no other year to be ranked against"]
+}
+
+test "a long paste joins the header that was typed, and stays out of the box" {
+  tab = open_tab("/")
+  paste(tab, "date,rain\n")
+  tab.paste("Readings", "2026-07-01,3\n".repeat(8000))
+  expect tab.is_visible("8,001 lines are loaded.") and tab.is_enabled("Use these readings")
+  tab.click("Clear")
+  expect tab.value("Readings") == ""
+}

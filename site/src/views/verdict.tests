@@ -1,0 +1,27 @@
+import test_tabs { css }
+import ./millbrook { open_millbrook }
+
+with test_tabs
+
+// For 1 to 10 June, the means are 18, 13, none, 19, 15 and 19, and the highs 26, 18, none, 24, 20
+// and 28. The lows are 10 but for 8 in 2021 and 14 in 2023. The rain is 20, 30, none, none, 20
+// and 12.
+test "pasted readings open on the month so far, ranked four ways" {
+  tab = open_millbrook()
+  expect tab.texts(css(".measures [role=tab]")) == [
+    "Temperature 19.0 °C tied warmest of 5",
+    "Daytime highs 28.0 °C warmest of 5",
+    "Night lows 10.0 °C tied 2nd warmest of 5",
+    "Rain 12.0 mm driest of 4",
+  ]
+  expect tab.texts(css(".headline")) == ["1–10 Jun 2025 tied for the warmest of 5 years"]
+  expect tab.has_text(css(".details"), "That ties with 2023.")
+
+  tab.click(css("[role=tab]", showing: "Rain"))
+  tab.click("Copy this")
+  copied = tab.copied() else ""
+  expect copied.starts_with(
+    "Millbrook: 1–10 Jun 2025 was the driest of 4 years. The total rainfall was 12.0 mm"
+  )
+  expect copied.ends_with("2022 and 2023 are left out for missing days.")
+}
