@@ -1,5 +1,6 @@
 import widgets/dialog
 import widgets/toasts
+import ./views/chart { Chart }
 import ./views/masthead { Masthead }
 import ./views/verdict { Verdict }
 
@@ -8,6 +9,7 @@ view Page() {
     <Masthead/>
     <main>
       <Verdict/>
+      <Chart/>
     </main>
     <dialog.ConfirmDialog/>
     <toasts.ToastList/>

@@ -23,7 +23,7 @@ pub fn Viewport.centered(span: Span, days: F64) -> Viewport {
 
 // Shows a span with some weather on either side.
 pub fn Viewport.framing(span: Span) -> Viewport {
-  Viewport.centered(span, max(2.0 * F64(span.days()), 183.0))
+  Viewport.centered(span, max(2.0 * F64(span.days()), 182.0))
 }
 
 pub fn Viewport.within(self, bounds: Span) -> Viewport {

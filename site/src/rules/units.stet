@@ -27,6 +27,12 @@ pub fn Units.number(self, quantity: Quantity, reading: Int) -> Text {
   "{sign}{reading.abs() / steps}.{(reading.abs() % steps).zero_pad(@places(quantity))}"
 }
 
+// This is for an axis, where "20" is better than "20.0".
+pub fn Units.round_number(self, quantity: Quantity, reading: Int) -> Text {
+  number = @number(quantity, reading)
+  if reading % @steps(quantity) == 0 { number.cut('.').0 } else { number }
+}
+
 pub fn Units.show(self, quantity: Quantity, reading: Int) -> Text {
   "{@number(quantity, reading)} {@symbol(quantity)}"
 }

@@ -4,6 +4,9 @@ import test_tabs { BrowserTab, open_tab }
 import ../rules/calendar { date_of }
 import ../rules/examples { dates }
 
+// The days that are on the chart when the readings have just been pasted.
+pub const first_view = dates("2025-03-07", "2025-09-04")
+
 const exceptions: List<(Text, Text, Text)> = [
   ("2020-06-01", "2020-06-05", "32,10,2"),  // A hot spell of five days.
   ("2020-08-01", "2020-08-20", "20,10,0"),  // A dry spell of twenty.

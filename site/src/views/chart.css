@@ -1,0 +1,2 @@
+#chart { position: relative; }
+.chart { display: block; width: 100%; }
