@@ -1,7 +1,7 @@
 // The stretch of time that's on the chart, and what's in it.
 import ../chart/periods { Period, periods_in }
 import ../chart/plot { Band }
-import ../chart/viewport { Grain, Viewport }
+import ../chart/viewport { Grain, Viewport, fewest_days }
 import ../rules/calendar { Span, year_around }
 import ./inquiry
 import ./source
@@ -14,6 +14,8 @@ pub live bounds =
 pub live viewport = (@chosen else Viewport.framing(source.opening_dates)).within(@bounds)
 pub live shown = @viewport.span()
 pub live grain = @viewport.grain()
+pub live can_zoom_in = @viewport.days > fewest_days
+pub live can_zoom_out = @viewport.days < F64(@bounds.days())
 
 pub live years = periods_of(@bounds, :year)
 live months = periods_of(@bounds, :month)
@@ -41,3 +43,19 @@ fn all_but_extremes(period: Period) -> Band? {
   normal = inquiry.normals.on(period.span.first)
   Band { span: period.span, low: F64(try normal.cold_low), high: F64(try normal.warm_high) }
 }
+
+// The buttons zoom toward the selection if it's in sight, and otherwise toward the middle.
+pub fn zoom_to(days: F64) {
+  @chosen =
+    Viewport.centered(inquiry.selection.shared_with(@shown) else @shown, max(days, fewest_days))
+}
+
+pub fn zoom_by(scale: F64) { zoom_to(@viewport.days / scale) }
+
+// `position` is a share of the whole record.
+pub fn center_on(position: F64) {
+  middle = F64(@bounds.first) + position * F64(@bounds.days())
+  @chosen = Viewport { start: middle - @viewport.days / 2.0, days: @viewport.days }
+}
+
+pub fn start_over() { @chosen = none }

@@ -6,6 +6,7 @@ import ../rules/units { Units }
 import ../state/inquiry
 import ../state/saved { Pasted }
 import ../state/source
+import ../state/timeline
 import ./paste_dialog { PasteDialog }
 
 pub view Masthead() {
@@ -74,7 +75,10 @@ view InventedControls() {
   </button>
 }
 
-fn start_over() { inquiry.start_over() }
+fn start_over() {
+  inquiry.start_over()
+  timeline.start_over()
+}
 
 action forget() {
   skip if running

@@ -1,0 +1,44 @@
+import test_tabs { css, open_tab }
+import ../rules/examples { dates }
+import ./drawings { boxes_at, degrees_at, rain_at, x_of }
+import ./millbrook { open_millbrook }
+
+with test_tabs
+
+test "zooming goes from years to months to days, and comes back to the selection" {
+  tab = open_tab("/")
+  tab.click("All")
+  expect tab.name_of(css(".chart")) == "Temperature and rain by year, 1927–2026"
+  expect tab.is_disabled("Zoom out") and tab.count(css(".stripes i")) == 100
+  tab.click("Decade")
+  expect tab.name_of(css(".chart")) == "Temperature and rain by month, 31 Dec 2016 – 31 Dec 2026"
+  tab.click("Month")
+  expect tab.name_of(css(".chart")) == "Temperature and rain by day, 29 Jun – 2 Aug 2026"
+  tab.click("Zoom in")
+  tab.click("Zoom in")
+  expect tab.is_disabled("Zoom in")
+}
+
+test "a month's bars are its average low and high, and its total of rain" {
+  tab = open_millbrook()
+  tab.click("All")
+  april = x_of(tab, dates("2020-01-01", "2025-12-31"), "2022-04-15")
+  expect boxes_at(tab, ".bars.shade-4", april)
+      .map(box => (degrees_at(tab, box.1), degrees_at(tab, box.0)))
+    == [(10.0, 20.0)]
+  expect boxes_at(tab, "path.rain", april).map(box => rain_at(tab, box.0)) == [60.0]
+}
+
+test "the stripes move the chart while they're pressed, and an unfinished year is hatched" {
+  tab = open_millbrook()
+  expect tab.count(css(".stripes .hatched")) == 1
+    and tab.count(css(".stripes .hatched:nth-of-type(6)")) == 1
+  width = tab.bounding_box(css(".stripes")).width
+  tab.point_at(css(".stripes"), width / 2.0, 10.0)
+  tab.pointer_down()
+  expect tab.name_of(css(".chart")).ends_with("2 Oct 2022 – 1 Apr 2023")
+  tab.point_at(css(".stripes"), -20.0, 10.0)
+  tab.pointer_up()
+  tab.point_at(css(".stripes"), width / 2.0, 10.0)
+  expect tab.name_of(css(".chart")).ends_with("January–June 2020")
+}
