@@ -1,6 +1,7 @@
 import widgets/dialog
 import widgets/toasts
 import widgets/tooltips
+import ./state/pointing
 import ./views/chart { Chart }
 import ./views/masthead { Masthead }
 import ./views/stripes { Stripes }
@@ -8,7 +9,7 @@ import ./views/verdict { Verdict }
 import ./views/zoom_controls { ZoomControls }
 
 view Page() {
-  <div class="page">
+  <div class="page" on.keydown.escape={pointing.cancel()}>
     <Masthead/>
     <main>
       <Verdict/>

@@ -7,10 +7,14 @@ import ../words/finding { Question, answer }
 import ./source
 
 var chosen: Span? = none
+
+// These are the dates under a brush that's still being drawn, and may yet be dropped.
+var brush: Span? = none
 pub var measure = Measure.mean
 pub var tolerance = Tolerance.usual
 
-pub live selection = @chosen?.shared_with(source.station.span) else source.opening_dates
+pub live settled_selection = @chosen?.shared_with(source.station.span) else source.opening_dates
+pub live selection = @brush?.shared_with(source.station.span) else @settled_selection
 pub live baseline = source.station.span
 pub live normals = Normals(source.station, @baseline)
 pub live normal = @normals.figure(@measure, @selection)
@@ -27,6 +31,15 @@ pub fn ranking_by(measure: Measure) -> Ranking {
 }
 
 pub fn select(span: Span) { @chosen = span }
+
+pub fn brush_over(span: Span) { @brush = span }
+
+pub fn drop_brush() { @brush = none }
+
+pub fn keep_brush() {
+  select(@selection)
+  drop_brush()
+}
 
 pub fn set_measure(measure: Measure) { @measure = measure }
 

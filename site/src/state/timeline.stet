@@ -52,6 +52,14 @@ pub fn zoom_to(days: F64) {
 
 pub fn zoom_by(scale: F64) { zoom_to(@viewport.days / scale) }
 
+pub fn zoom_at(scale: F64, position: F64) { @chosen = @viewport.zoomed(scale, position, @bounds) }
+
+pub fn pan(widths: F64) { @chosen = @viewport.moved(widths) }
+
+pub fn dive_into(span: Span) {
+  @chosen = Viewport.centered(span, max(1.5 * F64(span.days()), fewest_days))
+}
+
 // `position` is a share of the whole record.
 pub fn center_on(position: F64) {
   middle = F64(@bounds.first) + position * F64(@bounds.days())

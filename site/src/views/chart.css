@@ -1,2 +1,2 @@
 #chart { position: relative; }
-.chart { display: block; width: 100%; }
+.chart { display: block; width: 100%; cursor: crosshair; touch-action: pan-y; user-select: none; }

@@ -5,3 +5,6 @@
 .rain { fill: var(--wet); }
 .normal-rain { fill: none; stroke: var(--foreground); opacity: 0.6; }
 .rule { stroke: var(--foreground); opacity: 0.08; }
+.veil { fill: var(--background); opacity: 0.25; }
+.selection { fill: none; stroke: var(--foreground); stroke-width: 1.5; }
+.selection-label { fill: var(--foreground); font-size: 12px; font-weight: 700; text-anchor: middle; }

@@ -3,8 +3,10 @@ import ../chart/axes { Scale, date_ticks }
 import ../chart/periods { shade_count }
 import ../chart/plot { Plot, rain_bottom, temperature_top }
 import ../rules/units { Quantity }
+import ../state/inquiry
 import ../state/source
 import ../state/timeline
+import ../words/phrases { span_text }
 
 pub view NormalBands(plot: Plot) {
   <path class="band outer" d={plot.ribbon(timeline.outer_band)}/>
@@ -48,6 +50,21 @@ pub view Bars(plot: Plot) {
   <path class="bars unshaded" d={plot.temperature_bars(timeline.periods, none)}/>
   <path class="rain" d={plot.rain_bars(timeline.periods)}/>
   <path class="normal-rain" d={plot.normal_rain(timeline.periods)}/>
+}
+
+// What's outside the selection is veiled, unless none of the selection is in sight.
+pub view Selection(plot: Plot) {
+  span = inquiry.selection.shared_with(timeline.shown) else return
+  (left, right) = (plot.x(span.first), plot.x(span.last + 1))
+
+  <path
+    class="veil"
+    d="M 0 20 H {left} V {rain_bottom} H 0 Z M {right} 20 H {plot.width} V {rain_bottom} H {right} Z"
+  />
+  <path class="selection" d="M {left} {rain_bottom} V 20 H {right} V {rain_bottom}"/>
+  <text class="selection-label" x={plot.middle(span).clamp(100.0, plot.width - 100.0)} y="12">
+    {span_text(inquiry.selection)}
+  </text>
 }
 
 // Only the top label has the unit.
