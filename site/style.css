@@ -21,8 +21,6 @@
 .page { max-width: 82rem; margin: 0 auto; padding: 0 clamp(0.9rem, 3vw, 2rem) 3rem; }
 main { display: grid; grid-template-columns: minmax(0, 1fr); gap: 1rem; }
 .timeline { display: grid; grid-template-columns: minmax(0, 1fr); gap: 0.5rem; }
-.toolbar { justify-content: space-between; }
-.toolbar .row { --gap: 0.25rem; }
 
 .hatched {
   background-image: repeating-linear-gradient(135deg, var(--input) 0 1.5px, transparent 0 4px);

@@ -1,21 +1,30 @@
 import widgets/dialog
+import widgets/shortcuts
 import widgets/toasts
 import widgets/tooltips
+import ./state/commands
 import ./state/pointing
 import ./views/chart { Chart }
 import ./views/masthead { Masthead }
 import ./views/stripes { Stripes }
+import ./views/toolbar { Toolbar }
 import ./views/verdict { Verdict }
-import ./views/zoom_controls { ZoomControls }
 
 view Page() {
-  <div class="page" on.keydown.escape={pointing.cancel()}>
+  var listener = shortcuts.Listener()
+
+  fn press(key: KeyEvent) {
+    if key.key == "Escape" { pointing.cancel() }
+    if @listener.press(key, commands.all) is some(action) { commands.run(action) }
+  }
+
+  <div class="page" on.keydown={press(event)}>
     <Masthead/>
     <main>
       <Verdict/>
       <section class="timeline" aria-label="Timeline">
         <Stripes/>
-        <div class="row toolbar"><ZoomControls/></div>
+        <Toolbar/>
         <Chart/>
       </section>
     </main>

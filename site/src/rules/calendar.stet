@@ -72,3 +72,20 @@ pub fn Span.in_year(self, year: Int) -> Span? {
   if first > last { return none }
   Span { first, last }
 }
+
+// Returns the next span of this length if `step` is 1, or the one before if it's -1. Whole months
+// step by months.
+pub fn Span.stepped(self, step: Int) -> Span? {
+  (from, to) = (date_of(@first), date_of(@last))
+  if not @is_whole_months() {
+    days = step * @days()
+    return Span.between(
+      (try from.plus_days(days)).day_number(),
+      (try to.plus_days(days)).day_number(),
+    )
+  }
+
+  months = step * (from.year_month().months_until(to.year_month()) + 1)
+  first_month = month_around((try from.plus_months(months)).day_number())
+  first_month.joined(month_around((try to.plus_months(months)).day_number()))
+}

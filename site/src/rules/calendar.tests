@@ -24,3 +24,7 @@ test "in its own year, a span is itself" (first: i16, length: u16) {
   span = Span { first, last: Int(first) + length }
   expect span.in_year(year_of(span.first)) == span
 }
+
+expect dates("2024-01-01", "2024-01-31").stepped(1) == dates("2024-02-01", "2024-02-29")
+expect dates("2024-03-01", "2024-05-31").stepped(-1) == dates("2023-12-01", "2024-02-29")
+expect dates("2024-03-01", "2024-03-07").stepped(-1) == dates("2024-02-23", "2024-02-29")

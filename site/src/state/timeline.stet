@@ -66,4 +66,16 @@ pub fn center_on(position: F64) {
   @chosen = Viewport { start: middle - @viewport.days / 2.0, days: @viewport.days }
 }
 
+// Selects some dates, and moves the chart if that's needed to see them. It keeps its zoom if it
+// can.
+pub fn go_to(span: Span) {
+  inquiry.select(span)
+  days = F64(span.days())
+  if days > @viewport.days or (@grain != :day and days < @viewport.days / 200.0) {
+    @chosen = Viewport.framing(span)
+  } else if not @shown.covers(span) {
+    @chosen = Viewport.centered(span, @viewport.days)
+  }
+}
+
 pub fn start_over() { @chosen = none }

@@ -42,3 +42,38 @@ test "the stripes move the chart while they're pressed, and an unfinished year i
   tab.point_at(css(".stripes"), width / 2.0, 10.0)
   expect tab.name_of(css(".chart")).ends_with("January–June 2020")
 }
+
+test "typed dates are ranked only once they make sense" {
+  tab = open_millbrook()
+  tab.type("To", "2021-06-10")
+  expect tab.texts(css(".complaint")) == ["The first date is after the second."]
+  tab.type("From", "0202-06-01")
+  expect tab.texts(css(".complaint")) == ["Fill in both dates."]
+  tab.type("From", "2019-06-01")
+  expect tab.texts(css(".complaint")) == ["The readings run from 1 Jan 2020 to 10 Jun 2025."]
+  expect tab.has_text(css(".headline"), "1–10 Jun 2025")
+  tab.type("From", "2021-06-01")
+  expect tab.texts(css(".headline")) == ["1–10 Jun 2021 was the coldest of 5 years"]
+  expect tab.texts(css(".selection-label")) == ["1–10 Jun 2021"]
+}
+
+test "buttons and keys step through the months, and stop at the end of the record" {
+  tab = open_millbrook()
+  expect tab.is_disabled("Select the dates after")
+  tab.click("Select the dates before")
+  tab.click("Whole month")
+  tab.press(",")
+  tab.press("<")
+  expect tab.value("From") == "2024-04-01" and tab.value("To") == "2024-04-30"
+  tab.click("Latest month")
+  expect tab.texts(css(".selection-label")) == ["1–10 Jun 2025"]
+}
+
+test "an arrow key pans the chart, unless it's choosing a tab" {
+  tab = open_tab("/")
+  before = tab.name_of(css(".chart"))
+  tab.press_in(css("[role=tab]", showing: "Temperature"), "left")
+  expect tab.has_text(css(".details"), "rainfall") and tab.name_of(css(".chart")) == before
+  tab.press_in("Zoom in", "left")
+  expect tab.name_of(css(".chart")) != before
+}
