@@ -22,6 +22,22 @@
 main { display: grid; grid-template-columns: minmax(0, 1fr); gap: 1rem; }
 .timeline { display: grid; grid-template-columns: minmax(0, 1fr); gap: 0.5rem; }
 
+.panel {
+  display: grid;
+  gap: 1.25rem 2.5rem;
+  align-items: start;
+  margin-top: 1rem;
+  padding-top: 1rem;
+  border-top: 1px solid var(--foreground);
+}
+
+.panel h2 { margin: 0 0 0.2rem; font: 700 1.4rem var(--font-heading); }
+.panel h3 { margin: 0.4rem 0; font: 700 0.9rem var(--font-sans); }
+.panel p { margin: 0; }
+tr:has(.current) { --row-background: var(--outer-band); font-weight: 700; }
+label.inline { display: flex; gap: 0.5rem; align-items: center; font-weight: 400; }
+label.inline select { width: auto; }
+
 .hatched {
   background-image: repeating-linear-gradient(135deg, var(--input) 0 1.5px, transparent 0 4px);
 }

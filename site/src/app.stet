@@ -6,6 +6,7 @@ import ./state/commands
 import ./state/pointing
 import ./views/chart { Chart }
 import ./views/masthead { Masthead }
+import ./views/ranking_panel { RankingPanel }
 import ./views/stripes { Stripes }
 import ./views/toolbar { Toolbar }
 import ./views/verdict { Verdict }
@@ -27,6 +28,7 @@ view Page() {
         <Toolbar/>
         <Chart/>
       </section>
+      <RankingPanel/>
     </main>
     <dialog.ConfirmDialog/>
     <toasts.ToastList/>

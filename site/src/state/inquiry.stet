@@ -43,5 +43,7 @@ pub fn keep_brush() {
 
 pub fn set_measure(measure: Measure) { @measure = measure }
 
+pub fn set_tolerance(tolerance: Tolerance) { @tolerance = tolerance }
+
 // Dates that suited one station may mean nothing at the next.
 pub fn start_over() { @chosen = none }

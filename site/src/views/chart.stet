@@ -1,25 +1,21 @@
 // The main chart: temperatures over their normal band, with rain below.
-import page
 import ../chart/plot { Plot, height }
 import ../state/pointing
 import ../state/timeline
 import ../words/phrases { span_text }
 import ./layers
 import ./readout { Readout }
+import ./sizing
 
 pub view Chart() {
-  var width = 1200.0
+  live box = sizing.box("#chart")
   live plot =
-    Plot(timeline.viewport, @width, timeline.periods, timeline.inner_band + timeline.outer_band)
-
-  task measure {
-    await page.watch_rect("#chart", box => if box is some(it) { @width = max(it.width, 200.0) })
-  }
+    Plot(timeline.viewport, @box.width, timeline.periods, timeline.inner_band + timeline.outer_band)
 
   <div id="chart">
     <svg
       class="chart"
-      viewBox="0 0 {@width} {height}"
+      viewBox="0 0 {@box.width} {height}"
       role="img"
       aria-label="Temperature and rain by {timeline.grain.name}, {span_text(timeline.shown)}"
       on.pointerdown={pointing.press(event)}

@@ -1,0 +1,41 @@
+import test_tabs { css }
+import ./millbrook { open_millbrook }
+
+with test_tabs
+
+const rows = ".ranking tbody tr:has(button)"
+
+test "every year is in the table or in the list of those left out" {
+  tab = open_millbrook()
+  expect tab.texts(css(rows)) == [
+    "tied 1st 2023 19.0 1 day",
+    "tied 1st 2025 19.0",
+    "3rd 2020 18.0",
+    "4th 2024 15.0",
+    "5th 2021 13.0",
+  ]
+  expect tab.texts(css(".left-out li")) == ["2022 2 days missing"]
+  expect tab.texts(css("p.rule"))
+    == ["A year is left out if it lacks more than 1 of these 10 days."]
+
+  tab.type("Missing days allowed", "None")
+  expect tab.texts(css(".left-out li")) == ["2022 2 days missing", "2023 1 day missing"]
+  expect tab.texts(css(".headline")) == ["1–10 Jun 2025 was the warmest of 4 years"]
+}
+
+test "a dry run of dates is listed driest first, and a year in the table can be visited" {
+  tab = open_millbrook()
+  tab.click(css("[role=tab]", showing: "Rain"))
+  expect tab.texts(css(rows))
+    == ["1st 2025 12.0", "tied 2nd 2020 20.0", "tied 2nd 2024 20.0", "4th 2021 30.0"]
+
+  // The scale gives 30 mm its 240 pixels.
+  heights = [1, 2, 3, 4].map(
+    nth => tab.attribute(css(".year-bar:nth-of-type({nth}) .bar"), "height")?.to_float()
+  )
+  expect heights == [160.0, 240.0, 160.0, 96.0]
+  expect tab.count(css(".year-bar.dry.selected")) == 1
+
+  tab.click(css(".ranking button", text: "2021"))
+  expect tab.texts(css(".headline")) == ["1–10 Jun 2021 was the wettest of 4 years"]
+}
