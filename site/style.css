@@ -7,6 +7,7 @@
   --radius: 6px;
   --inner-band: light-dark(#e3dccd, #3b3631);
   --outer-band: light-dark(#f2eee5, #282421);
+  --dry-spell: #d9a63c;
   --warm: light-dark(#b8321f, #f58a6c);
   --cold: light-dark(#1f62a6, #74b3ec);
   --wet: light-dark(#14786f, #4fc4b6);
@@ -31,6 +32,7 @@ main { display: grid; grid-template-columns: minmax(0, 1fr); gap: 1rem; }
   border-top: 1px solid var(--foreground);
 }
 
+.halves { grid-template-columns: repeat(auto-fit, minmax(min(30rem, 100%), 1fr)); }
 .panel h2 { margin: 0 0 0.2rem; font: 700 1.4rem var(--font-heading); }
 .panel h3 { margin: 0.4rem 0; font: 700 0.9rem var(--font-sans); }
 .panel p { margin: 0; }

@@ -7,6 +7,7 @@ import ./state/pointing
 import ./views/chart { Chart }
 import ./views/masthead { Masthead }
 import ./views/ranking_panel { RankingPanel }
+import ./views/spells_panel { SpellsPanel }
 import ./views/stripes { Stripes }
 import ./views/toolbar { Toolbar }
 import ./views/verdict { Verdict }
@@ -19,7 +20,7 @@ view Page() {
     if @listener.press(key, commands.all) is some(action) { commands.run(action) }
   }
 
-  <div class="page" on.keydown={press(event)}>
+  <div id="top" class="page" on.keydown={press(event)}>
     <Masthead/>
     <main>
       <Verdict/>
@@ -29,6 +30,7 @@ view Page() {
         <Chart/>
       </section>
       <RankingPanel/>
+      <SpellsPanel/>
     </main>
     <dialog.ConfirmDialog/>
     <toasts.ToastList/>

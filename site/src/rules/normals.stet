@@ -54,7 +54,7 @@ fn readings_on(series: Series, days: [Int]) -> List<Int> { days.filter_map(day =
 
 // This is `readings.sorted().get(position)`. Temperatures have few values, so counting them is
 // several times quicker than sorting.
-fn nth_lowest(readings: [Int], position: Int) -> Int? {
+pub fn nth_lowest(readings: [Int], position: Int) -> Int? {
   lowest = try readings.min()
   var counts = List.filled((try readings.max()) - lowest + 1, 0), passed = 0
   for reading in readings { counts[reading - lowest] += 1 }

@@ -78,4 +78,10 @@ pub fn go_to(span: Span) {
   }
 }
 
+// This is for a link that's far down the page.
+pub fn visit(span: Span) {
+  go_to(span)
+  Window.scroll_to("top")
+}
+
 pub fn start_over() { @chosen = none }

@@ -29,6 +29,10 @@ pub view Chart() {
       <layers.NormalBands plot={@plot}/>
       <layers.Grid plot={@plot}/>
       <layers.Bars plot={@plot}/>
+      if timeline.grain != :year {
+        <layers.SpellLane plot={@plot} kind={:hot}/>
+        <layers.SpellLane plot={@plot} kind={:dry}/>
+      }
       <layers.Selection plot={@plot}/>
       <layers.ScaleLabels scale={@plot.temperature} quantity={:temperature}/>
       <layers.ScaleLabels scale={@plot.rain} quantity={:rain}/>

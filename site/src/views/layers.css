@@ -8,3 +8,5 @@
 .veil { fill: var(--background); opacity: 0.25; }
 .selection { fill: none; stroke: var(--foreground); stroke-width: 1.5; }
 .selection-label { fill: var(--foreground); font-size: 12px; font-weight: 700; text-anchor: middle; }
+.spells.hot { fill: var(--warm); }
+.spells.dry { fill: var(--dry-spell); }

@@ -1,10 +1,12 @@
 // The layers of the main chart, from back to front.
 import ../chart/axes { Scale, date_ticks }
 import ../chart/periods { shade_count }
-import ../chart/plot { Plot, rain_bottom, temperature_top }
+import ../chart/plot { Plot, rain_bottom, temperature_bottom, temperature_top }
+import ../rules/spell_kinds { SpellKind }
 import ../rules/units { Quantity }
 import ../state/inquiry
 import ../state/source
+import ../state/spell_search
 import ../state/timeline
 import ../words/phrases { span_text }
 
@@ -50,6 +52,15 @@ pub view Bars(plot: Plot) {
   <path class="bars unshaded" d={plot.temperature_bars(timeline.periods, none)}/>
   <path class="rain" d={plot.rain_bars(timeline.periods)}/>
   <path class="normal-rain" d={plot.normal_rain(timeline.periods)}/>
+}
+
+// Each kind of spell has a lane, between the temperatures and the rain.
+pub view SpellLane(plot: Plot, kind: SpellKind) {
+  live spells = spell_search.spells(kind)
+  top = temperature_bottom + 7.0 + 10.0 * F64(Int(kind))
+  shown = @spells.filter(spell => spell.overlaps(timeline.shown))
+
+  <path class="spells {kind.name}" d={shown.map(spell => plot.block(spell, top, top + 6.0)).join("")}/>
 }
 
 // What's outside the selection is veiled, unless none of the selection is in sight.

@@ -1,0 +1,55 @@
+import test_tabs { css, open_tab }
+import ./drawings { boxes_at, x_of }
+import ./millbrook { first_view, open_millbrook }
+
+with test_tabs
+
+test "a hot spell is told with the last longer one, and follows the threshold" {
+  tab = open_millbrook()
+  expect tab.value("Lowest hot high") == "21"
+  expect tab.texts(css(".hot .spell-story > *")) == [
+    "9 hot days in a row, 1–9 Jun 2025",
+    "No longer one had been recorded since the readings began, on 1 Jan 2020. Readings are missing for 3 days in between.",
+  ]
+  tab.type("Lowest hot high", "32")
+  tab.press("enter")
+  expect tab.texts(css(".hot .spell-story > *")) == [
+    "4 hot days in a row, 1–4 Jun 2025",
+    "The last longer one ended 4 years earlier, on 5 Jun 2020, after 5 days. Readings are missing for 3 days in between.",
+  ]
+  expect tab.texts(css(".hot tbody tr:has(button)")) == [
+    "1st 1–5 Jun 2020 5 days none",
+    "2nd 1–4 Jun 2025 4 days 2020",
+    "3rd 2–4 Jun 2023 at least 3 days 2020",
+  ]
+  expect ["2025-05-31", "2025-06-04", "2025-06-05"].map(
+    date => boxes_at(tab, ".spells.hot", x_of(tab, first_view, date)).size
+  ) == [0, 1, 0]
+}
+
+test "a missing day cuts a dry spell in two, and the halves tie" {
+  tab = open_millbrook()
+  expect tab.texts(css(".dry tbody tr:has(button)")) == [
+    "1st 1–20 Aug 2020 20 days none",
+    "2nd 27 May – 9 Jun 2025 14 days 2020",
+    "tied 3rd 1–12 Aug 2024 at least 12 days 2020",
+    "tied 3rd 14–25 Aug 2024 at least 12 days 2020",
+  ]
+  tab.click("14–25 Aug 2024")
+  expect tab.has_text(css(".dry .spell-story"), "At least 12 dry days in a row, 14–25 Aug 2024")
+  expect tab.has_text(css(".dry .spell-story"), "It ties with 1–12 Aug 2024.")
+  expect tab.has_text(
+    css(".hot .spell-story"),
+    "The last one ended 14 months earlier, on 4 Jun 2023",
+  )
+  tab.click("Only dry spells in these dates")
+  expect tab.texts(css(".dry tbody tr:has(button)"))
+    == ["tied 3rd 14–25 Aug 2024 at least 12 days 2020"]
+}
+
+test "a threshold in Celsius isn't kept for Fahrenheit" {
+  tab = open_tab("/")
+  tab.type("Lowest hot high", "31")
+  tab.click("°F")
+  expect (tab.value("Lowest hot high").to_int() else 0) > 75
+}

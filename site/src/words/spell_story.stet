@@ -1,0 +1,53 @@
+// What there is to say about the spells around some dates.
+import ../rules/calendar { Span }
+import ../rules/series { Series }
+import ../rules/spell_kinds { SpellKind }
+import ../rules/spells { last_longer, last_tie, may_be_longer }
+import ./phrases { day_text, days_text, ordinal, span_text, time_between }
+
+pub data Story { lead: Text, details: List<Text> = [] }
+
+// It's about the longest spell that touches the selection, or else the last one before it.
+pub fn story_of(kind: SpellKind, series: Series, spells: [Span], selection: Span) -> Story {
+  touching = spells.filter(spell => spell.overlaps(selection))
+  if touching.max_by(spell => (spell.days(), spell.first)) is some(spell) {
+    at_least = if may_be_longer(series, spell) { "At least " } else { "" }
+    lead = "{at_least}{spell.days()} {kind.name} days in a row, {span_text(spell)}"
+    return Story { lead, details: history(series, spells, spell) }
+  }
+
+  none_found = "No {kind.name} spell was recorded in these dates"
+  previous = spells.last_where(spell => spell.last < selection.first) else return Story { lead: none_found }
+  Story { lead: none_found, details: ["The last one {ending(series, previous, selection)}"] }
+}
+
+fn ending(series: Series, spell: Span, later: Span) -> Text {
+  "ended {time_between(spell.last, later.first)} earlier, on {day_text(spell.last)}, after {length_text(series, spell)}."
+}
+
+fn history(series: Series, spells: [Span], spell: Span) -> List<Text> {
+  longer = last_longer(spells, spell)
+  var sentences: List<Text> = [match longer {
+    some(found) => "The last longer one {ending(series, found, spell)}"
+    none => "No longer one had been recorded since the readings began, on {day_text(series.first)}."
+  }]
+  if last_tie(spells, spell) is some(tie) { sentences.push("It ties with {span_text(tie)}.") }
+
+  // A gap could hide a longer spell, so the reader is told of any.
+  missing = series.tally(Span.between(longer?.last else series.first, spell.first)).missing
+  if missing > 0 { sentences.push("Readings are missing for {days_text(missing)} in between.") }
+  if spell.last == series.first + series.readings.size - 1 {
+    sentences.push("It was still going at the last reading.")
+  }
+
+  sentences
+}
+
+pub fn length_text(series: Series, spell: Span) -> Text {
+  "{if may_be_longer(series, spell) { "at least " } else { "" }}{days_text(spell.days())}"
+}
+
+pub fn place_among(spells: [Span], spell: Span) -> Text {
+  place = ordinal(1 + spells.count(other => other.days() > spell.days()))
+  if spells.count(other => other.days() == spell.days()) > 1 { "tied {place}" } else { place }
+}
