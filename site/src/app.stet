@@ -7,6 +7,7 @@ import ./state/pointing
 import ./views/chart { Chart }
 import ./views/masthead { Masthead }
 import ./views/ranking_panel { RankingPanel }
+import ./views/records_panel { RecordsPanel }
 import ./views/spells_panel { SpellsPanel }
 import ./views/stripes { Stripes }
 import ./views/toolbar { Toolbar }
@@ -31,6 +32,7 @@ view Page() {
       </section>
       <RankingPanel/>
       <SpellsPanel/>
+      <RecordsPanel/>
     </main>
     <dialog.ConfirmDialog/>
     <toasts.ToastList/>

@@ -1,6 +1,7 @@
 // Turns periods into SVG paths. All the bars of one color share a path, so that the chart is a few
 // dozen elements however many days it shows.
 import ../rules/calendar { Span }
+import ../rules/records { Record }
 import ./axes { Scale }
 import ./periods { Period }
 import ./viewport { Viewport }
@@ -114,6 +115,17 @@ pub fn Plot.gaps(self, periods: [Period]) -> Text {
   }
 
   path
+}
+
+// A mark is a triangle just beyond the end of its bar. It points up for a highest reading, and down
+// for a lowest.
+pub fn Plot.mark(self, record: Record) -> Text {
+  scale = if record.kind.measure == :rain { @rain } else { @temperature }
+  size = (@width / @viewport.days * 0.55).clamp(2.5, 5.0)
+  x = @middle(Span.between(record.day, record.day))
+  y = scale.y(F64(record.reading)) + (size + 3.0) * (if record.kind.measure == :low { 1.0 } else { -1.0 })
+  rise = size * F64(record.kind.direction)
+  "M {point(x - size, y + rise)} L {point(x, y - rise)} L {point(x + size, y + rise)} Z "
 }
 
 // The ribbon is broken wherever there's no normal.

@@ -3,6 +3,7 @@ import ../chart/periods { Period, periods_in }
 import ../chart/plot { Band }
 import ../chart/viewport { Grain, Viewport, fewest_days }
 import ../rules/calendar { Span, year_around }
+import ../rules/records { Record, records_during }
 import ./inquiry
 import ./source
 
@@ -25,6 +26,8 @@ pub live periods = match @grain {
   :month => @months.filter(month => month.span.overlaps(@shown))
   :year => @years.filter(year => year.span.overlaps(@shown))
 }
+
+pub live records: List<Record> = if @grain == :day { records_during(source.station, @shown) } else { [] }
 
 pub live inner_band = @periods.filter_map(period => normal_low_to_high(period))
 pub live outer_band = @periods.filter_map(period => all_but_extremes(period))

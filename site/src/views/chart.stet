@@ -33,6 +33,7 @@ pub view Chart() {
         <layers.SpellLane plot={@plot} kind={:hot}/>
         <layers.SpellLane plot={@plot} kind={:dry}/>
       }
+      <layers.RecordMarks plot={@plot}/>
       <layers.Selection plot={@plot}/>
       <layers.ScaleLabels scale={@plot.temperature} quantity={:temperature}/>
       <layers.ScaleLabels scale={@plot.rain} quantity={:rain}/>

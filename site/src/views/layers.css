@@ -10,3 +10,5 @@
 .selection-label { fill: var(--foreground); font-size: 12px; font-weight: 700; text-anchor: middle; }
 .spells.hot { fill: var(--warm); }
 .spells.dry { fill: var(--dry-spell); }
+.marks { fill: var(--foreground); }
+.marks.tied { fill: var(--background); stroke: var(--foreground); }

@@ -63,6 +63,15 @@ pub view SpellLane(plot: Plot, kind: SpellKind) {
   <path class="spells {kind.name}" d={shown.map(spell => plot.block(spell, top, top + 6.0)).join("")}/>
 }
 
+pub view RecordMarks(plot: Plot) {
+  fn marks(is_tie: Bool) -> Text {
+    timeline.records.filter(record => record.is_tie() == is_tie).map(record => plot.mark(record)).join("")
+  }
+
+  <path class="marks broken" d={marks(false)}/>
+  <path class="marks tied" d={marks(true)}/>
+}
+
 // What's outside the selection is veiled, unless none of the selection is in sight.
 pub view Selection(plot: Plot) {
   span = inquiry.selection.shared_with(timeline.shown) else return

@@ -16,3 +16,4 @@
 .flipped { translate: calc(-100% - 12px); }
 dl { display: grid; grid-template-columns: repeat(3, auto); gap: 0 0.7rem; margin: 0.2rem 0 0; }
 dt, dd, p { margin: 0; font-size: inherit; }
+p { margin-top: 0.2rem; font-weight: 700; }

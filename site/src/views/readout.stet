@@ -2,6 +2,7 @@
 import ../chart/periods { Period }
 import ../rules/units { Quantity }
 import ../state/source
+import ../state/timeline
 import ../words/phrases { span_text }
 
 pub view Readout(period: Period, position: F64) {
@@ -17,6 +18,9 @@ pub view Readout(period: Period, position: F64) {
       <Line name="Low" quantity={:temperature} measured={measured.low} normal={normal.low}/>
       <Line name="Rain" quantity={:rain} measured={measured.rain} normal={normal.rain}/>
     </dl>
+    for record in timeline.records.filter(it => period.span.has(it.day)) key record.kind {
+      <p>"{record.kind.label} for the date, {if record.is_tie() { "tied with" } else { "beating" }} {record.old_year}"</p>
+    }
   </div>
 }
 
