@@ -5,7 +5,9 @@ import widgets/tooltips
 import ./state/commands
 import ./state/pointing
 import ./views/chart { Chart }
+import ./views/legend { Legend }
 import ./views/masthead { Masthead }
+import ./views/method { Method }
 import ./views/ranking_panel { RankingPanel }
 import ./views/records_panel { RecordsPanel }
 import ./views/spells_panel { SpellsPanel }
@@ -29,11 +31,13 @@ view Page() {
         <Stripes/>
         <Toolbar/>
         <Chart/>
+        <Legend/>
       </section>
       <RankingPanel/>
       <SpellsPanel/>
       <RecordsPanel/>
     </main>
+    <Method/>
     <dialog.ConfirmDialog/>
     <toasts.ToastList/>
     <tooltips.Tooltips/>

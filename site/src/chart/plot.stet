@@ -123,7 +123,8 @@ pub fn Plot.mark(self, record: Record) -> Text {
   scale = if record.kind.measure == :rain { @rain } else { @temperature }
   size = (@width / @viewport.days * 0.55).clamp(2.5, 5.0)
   x = @middle(Span.between(record.day, record.day))
-  y = scale.y(F64(record.reading)) + (size + 3.0) * (if record.kind.measure == :low { 1.0 } else { -1.0 })
+  y = scale.y(F64(record.reading))
+    + (size + 3.0) * (if record.kind.measure == :low { 1.0 } else { -1.0 })
   rise = size * F64(record.kind.direction)
   "M {point(x - size, y + rise)} L {point(x, y - rise)} L {point(x + size, y + rise)} Z "
 }

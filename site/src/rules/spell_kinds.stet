@@ -5,8 +5,8 @@ import ./spells { Threshold, find_spells }
 import ./station { Measure, Station }
 
 pub table SpellKind | measure: Measure | fewest_days: Int {
-  hot | :high | 3
-  dry | :rain | 7
+  hot               | :high            | 3
+  dry               | :rain            | 7
 }
 
 pub fn spells_at(station: Station, kind: SpellKind, threshold: Threshold) -> List<Span> {
@@ -14,7 +14,8 @@ pub fn spells_at(station: Station, kind: SpellKind, threshold: Threshold) -> Lis
     every day in spell.first..=spell.last { station.series(kind.measure).on(day) is not none }
   }
 
-  find_spells(station.series(kind.measure), threshold).filter(spell => spell.days() >= kind.fewest_days)
+  find_spells(station.series(kind.measure), threshold)
+    .filter(spell => spell.days() >= kind.fewest_days)
 }
 
 // What's hot depends on the place. This is the first whole degree that under one day in twenty

@@ -1,6 +1,6 @@
 // The dates that are selected, how they're to be judged, and the answer.
-import ../rules/calendar { Span }
-import ../rules/normals { Normals }
+import ../rules/calendar { Span, year_of }
+import ../rules/normals { Normals, standard_baselines }
 import ../rules/ranking { Ranking, Tolerance, rank }
 import ../rules/station { Measure }
 import ../words/finding { Question, answer }
@@ -10,14 +10,23 @@ var chosen: Span? = none
 
 // These are the dates under a brush that's still being drawn, and may yet be dropped.
 var brush: Span? = none
+
 pub var measure = Measure.mean
 pub var tolerance = Tolerance.usual
 
+// This is the first of the 30 years that count as normal, or none for the whole record.
+var chosen_start: Int? = none
+
 pub live settled_selection = @chosen?.shared_with(source.station.span) else source.opening_dates
 pub live selection = @brush?.shared_with(source.station.span) else @settled_selection
-pub live baseline = source.station.span
+
+pub live baselines = standard_baselines(source.station)
+live standard_baseline = @baselines.first_where(span => year_of(span.first) == @chosen_start)
+pub live baseline_start = @standard_baseline.map(span => year_of(span.first))
+pub live baseline = @standard_baseline else source.station.span
 pub live normals = Normals(source.station, @baseline)
 pub live normal = @normals.figure(@measure, @selection)
+
 pub live ranking = ranking_by(@measure)
 
 pub live finding = answer(
@@ -44,6 +53,8 @@ pub fn keep_brush() {
 pub fn set_measure(measure: Measure) { @measure = measure }
 
 pub fn set_tolerance(tolerance: Tolerance) { @tolerance = tolerance }
+
+pub fn set_baseline_start(year: Int?) { @chosen_start = year }
 
 // Dates that suited one station may mean nothing at the next.
 pub fn start_over() { @chosen = none }

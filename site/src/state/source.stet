@@ -5,7 +5,10 @@ import ../rules/invent { invent }
 import ../rules/units { Units }
 import ./saved { Pasted, Settings }
 
-live settings = storage.slot("settings", Settings {})
+// The last July of this century is worth a headline.
+pub const first_seed = 2
+
+live settings = storage.slot("settings", Settings { seed: first_seed })
 live pasted = storage.slot<Pasted?>("pasted", none)
 
 pub live seed = @settings.value.seed

@@ -20,6 +20,8 @@ task forget_threshold {
   @chosen_degrees = none
 }
 
-pub fn spells(kind: SpellKind) -> List<Span> { if kind == :hot { @hot } else { @dry } }
+pub fn spells(kind: SpellKind) -> List<Span> {
+  if kind == :hot { @hot } else { @dry }
+}
 
 pub fn set_hot_degrees(degrees: Degrees) { @chosen_degrees = degrees }

@@ -27,7 +27,11 @@ pub live periods = match @grain {
   :year => @years.filter(year => year.span.overlaps(@shown))
 }
 
-pub live records: List<Record> = if @grain == :day { records_during(source.station, @shown) } else { [] }
+pub live records: List<Record> = if @grain == :day {
+  records_during(source.station, @shown)
+} else {
+  []
+}
 
 pub live inner_band = @periods.filter_map(period => normal_low_to_high(period))
 pub live outer_band = @periods.filter_map(period => all_but_extremes(period))

@@ -60,12 +60,18 @@ pub view SpellLane(plot: Plot, kind: SpellKind) {
   top = temperature_bottom + 7.0 + 10.0 * F64(Int(kind))
   shown = @spells.filter(spell => spell.overlaps(timeline.shown))
 
-  <path class="spells {kind.name}" d={shown.map(spell => plot.block(spell, top, top + 6.0)).join("")}/>
+  <path
+    class="spells {kind.name}"
+    d={shown.map(spell => plot.block(spell, top, top + 6.0)).join("")}
+  />
 }
 
 pub view RecordMarks(plot: Plot) {
   fn marks(is_tie: Bool) -> Text {
-    timeline.records.filter(record => record.is_tie() == is_tie).map(record => plot.mark(record)).join("")
+    timeline.records
+      .filter(record => record.is_tie() == is_tie)
+      .map(record => plot.mark(record))
+      .join("")
   }
 
   <path class="marks broken" d={marks(false)}/>

@@ -7,7 +7,7 @@ test "pasted readings outlast a reload and a visit to an invented town, until th
   tab = open_millbrook()
   tab.reload()
   expect tab.has_text(css(".headline"), "1–10 Jun 2025")
-  tab.type("Station", town(0))
+  tab.type("Station", town(source.first_seed))
   expect tab.has_text(css(".headline"), "July 2026")
   tab.type("Station", "Millbrook")
   tab.click("Forget")
@@ -15,7 +15,7 @@ test "pasted readings outlast a reload and a visit to an invented town, until th
   expect tab.has_text(css(".headline"), "1–10 Jun 2025")
   tab.click("Forget")
   tab.click("Forget them")
-  expect tab.texts(css(".station")) == [town(0)]
+  expect tab.texts(css(".station")) == [town(source.first_seed)]
   expect not (tab.stored(:local, "pasted") else "").contains("Millbrook")
 }
 
@@ -33,5 +33,6 @@ test "an invented century can be read in Fahrenheit, or replaced" {
   before = tab.texts(css(".details"))
   expect before[0].contains("°F")
   tab.click("Invent another")
-  expect tab.texts(css(".station")) == [town(1)] and tab.texts(css(".details")) != before
+  expect tab.texts(css(".station")) == [town(source.first_seed + 1)]
+    and tab.texts(css(".details")) != before
 }

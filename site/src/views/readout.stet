@@ -19,7 +19,9 @@ pub view Readout(period: Period, position: F64) {
       <Line name="Rain" quantity={:rain} measured={measured.rain} normal={normal.rain}/>
     </dl>
     for record in timeline.records.filter(it => period.span.has(it.day)) key record.kind {
-      <p>"{record.kind.label} for the date, {if record.is_tie() { "tied with" } else { "beating" }} {record.old_year}"</p>
+      <p>
+        "{record.kind.label} for the date, {if record.is_tie() { "tied with" } else { "beating" }} {record.old_year}"
+      </p>
     }
   </div>
 }

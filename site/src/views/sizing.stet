@@ -1,6 +1,7 @@
 import page
 
-// Follows an element's width, so that a chart can be drawn in real pixels and keep its text legible.
+// Follows an element's width, so that a chart can be drawn in real pixels and keep its text
+// legible.
 pub helper box(selector: Text) {
   pub var width = 800.0
 

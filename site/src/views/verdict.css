@@ -6,7 +6,7 @@
 }
 
 /* Room is kept for a long answer, so that the chart doesn't move while it's being brushed. */
-.story { min-height: 11.5rem; padding: 0; }
+.story { display: flex; flex-direction: column; min-height: 11.5rem; padding: 0; }
 
 .headline {
   margin: 0.35rem 0 0.5rem;
@@ -15,6 +15,15 @@
 }
 
 .details { margin: 0; color: var(--muted-foreground); font-size: 1rem; line-height: 1.5; }
+
+.hint {
+  display: flex;
+  gap: 0.4rem;
+  align-items: center;
+  margin: auto 0 0;
+  color: var(--primary-text);
+  font-size: 0.8rem;
+}
 
 .rarity {
   padding: 0.2rem 0.65rem;

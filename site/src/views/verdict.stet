@@ -36,6 +36,10 @@ view Story() {
   </div>
   <h2 class="headline" aria-live="polite">{found.headline}</h2>
   <p class="details">{found.details.join(" ")}</p>
+  <p class="hint">
+    <Icon name={icons.move_horizontal}/>
+    "Drag across the chart to rank other dates, or along the stripes to visit other years."
+  </p>
 }
 
 view Standing(measure: Measure) {

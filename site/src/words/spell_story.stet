@@ -17,7 +17,8 @@ pub fn story_of(kind: SpellKind, series: Series, spells: [Span], selection: Span
   }
 
   none_found = "No {kind.name} spell was recorded in these dates"
-  previous = spells.last_where(spell => spell.last < selection.first) else return Story { lead: none_found }
+  previous = spells.last_where(spell => spell.last < selection.first)
+    else return Story { lead: none_found }
   Story { lead: none_found, details: ["The last one {ending(series, previous, selection)}"] }
 }
 
@@ -27,15 +28,21 @@ fn ending(series: Series, spell: Span, later: Span) -> Text {
 
 fn history(series: Series, spells: [Span], spell: Span) -> List<Text> {
   longer = last_longer(spells, spell)
-  var sentences: List<Text> = [match longer {
-    some(found) => "The last longer one {ending(series, found, spell)}"
-    none => "No longer one had been recorded since the readings began, on {day_text(series.first)}."
-  }]
+  var sentences: List<Text> = [
+    match longer {
+      some(found) => "The last longer one {ending(series, found, spell)}"
+      none =>
+        "No longer one had been recorded since the readings began, on {day_text(series.first)}."
+    },
+  ]
   if last_tie(spells, spell) is some(tie) { sentences.push("It ties with {span_text(tie)}.") }
 
   // A gap could hide a longer spell, so the reader is told of any.
   missing = series.tally(Span.between(longer?.last else series.first, spell.first)).missing
-  if missing > 0 { sentences.push("Readings are missing for {days_text(missing)} in between.") }
+  if missing > 0 {
+    sentences.push("Readings are missing for {days_text(missing)} in between.")
+  }
+
   if spell.last == series.first + series.readings.size - 1 {
     sentences.push("It was still going at the last reading.")
   }

@@ -1,0 +1,37 @@
+// The small print: how the figures are worked out, and how to get about.
+import widgets/shortcuts
+import ../state/commands
+
+pub view Method() {
+  <footer class="panel halves">
+    <details>
+      <summary>"How the figures are worked out"</summary>
+      <ul>
+        <li>"A day’s temperature is halfway between its high and its low."</li>
+        <li>
+          "A date’s normal is the average of all the readings within a week of it, in the years that you choose. "
+          "About one high in ten is above the pale band, and one low in ten below it."
+        </li>
+        <li>
+          "Years are ranked by their figures as they’re printed, so two that look the same are a tie."
+        </li>
+        <li>
+          "Dates are “unusual” if at most one year in ten was as extreme that way, and “very unusual” at one in twenty. "
+          "That needs at least ten years."
+        </li>
+        <li>
+          "A missing day is never counted as dry, and it ends a spell. A spell beside one is “at least” so long."
+        </li>
+      </ul>
+    </details>
+    <details>
+      <summary>"Gestures and keys"</summary>
+      <ul>
+        <li>"Drag across the chart to select dates, or click one bar. Escape drops the drag."</li>
+        <li>"To zoom, pinch, double-click a bar, or turn the wheel with Ctrl held."</li>
+        <li>"To move through time, drag along the stripes, or drag the chart with Shift held."</li>
+      </ul>
+      <shortcuts.Sheet commands={commands.all}/>
+    </details>
+  </footer>
+}
