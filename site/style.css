@@ -32,7 +32,7 @@ main { display: grid; grid-template-columns: minmax(0, 1fr); gap: 1rem; }
   border-top: 1px solid var(--foreground);
 }
 
-.halves { grid-template-columns: repeat(auto-fit, minmax(min(30rem, 100%), 1fr)); }
+.halves { grid-template-columns: repeat(auto-fit, minmax(min(35rem, 100%), 1fr)); }
 .panel h2 { margin: 0 0 0.2rem; font: 700 1.4rem var(--font-heading); }
 .panel h3 { margin: 0.4rem 0; font: 700 0.9rem var(--font-sans); }
 .panel p { margin: 0; }

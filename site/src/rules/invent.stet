@@ -68,7 +68,7 @@ fn lose_readings(edit days: List<Weather>, edit rng: Rng) {
     days[start..start + length].fill(Weather {})
   }
 
-  for _ in 0..25 {
+  for _ in 0..5 {
     days[rng.below(at_risk)] = Weather {}
     days[rng.below(at_risk)].rain = none
   }

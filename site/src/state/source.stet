@@ -32,7 +32,7 @@ pub live opening_dates = if @shows_pasted {
 pub fn show_pasted(shows_pasted: Bool) { @settings.change(it => it.shows_pasted = shows_pasted) }
 
 pub fn use_readings(readings: Pasted) {
-  @pasted.set(readings)
+  @pasted.set(copy readings)
   show_pasted(true)
 }
 

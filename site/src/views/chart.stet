@@ -1,5 +1,5 @@
 // The main chart: temperatures over their normal band, with rain below.
-import ../chart/plot { Plot, height }
+import ../chart/plot { Plot, height, rain_bottom, temperature_top }
 import ../state/pointing
 import ../state/timeline
 import ../words/phrases { span_text }
@@ -28,6 +28,9 @@ pub view Chart() {
     >
       <layers.NormalBands plot={@plot}/>
       <layers.Grid plot={@plot}/>
+      if pointing.pointed_at is some(period) {
+        <path class="pointed" d={@plot.block(period.span, temperature_top, rain_bottom)}/>
+      }
       <layers.Bars plot={@plot}/>
       if timeline.grain != :year {
         <layers.SpellLane plot={@plot} kind={:hot}/>

@@ -82,14 +82,16 @@ pub view RecordMarks(plot: Plot) {
 pub view Selection(plot: Plot) {
   span = inquiry.selection.shared_with(timeline.shown) else return
   (left, right) = (plot.x(span.first), plot.x(span.last + 1))
+  label = span_text(inquiry.selection)
+  margin = min(3.5 * F64(label.char_count()), plot.width / 2.0)
 
   <path
     class="veil"
     d="M 0 20 H {left} V {rain_bottom} H 0 Z M {right} 20 H {plot.width} V {rain_bottom} H {right} Z"
   />
   <path class="selection" d="M {left} {rain_bottom} V 20 H {right} V {rain_bottom}"/>
-  <text class="selection-label" x={plot.middle(span).clamp(100.0, plot.width - 100.0)} y="12">
-    {span_text(inquiry.selection)}
+  <text class="selection-label" x={plot.middle(span).clamp(margin, plot.width - margin)} y="12">
+    {label}
   </text>
 }
 

@@ -21,7 +21,7 @@ pub view RankingPanel() {
   <section class="panel ranking" aria-label="The same dates in every year">
     <div>
       <h2>"The same dates in every year"</h2>
-      <p class="muted">"The dashed line is normal. Choose a year to see its days."</p>
+      <p class="muted">"The dashed line is normal. Choose a year to select its dates."</p>
       <YearsChart/>
       <LeftOut/>
     </div>
@@ -53,9 +53,9 @@ fn go_to_year(year: Int) {
 view YearsTable() {
   live columns = [
     column("place", "Place", width: 92),
-    column("years", "Year", width: 100),
+    column("years", "Year", width: 104, numeric: true),
     column("figure", source.station.units.symbol(inquiry.measure.quantity), width: 72),
-    column("missing", "Missing", width: 96),
+    column("missing", "Missing", width: 92),
   ]
   live rows = inquiry.ranking.ranked.map(year => row_of(year))
   live table =

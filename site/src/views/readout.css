@@ -17,3 +17,8 @@
 dl { display: grid; grid-template-columns: repeat(3, auto); gap: 0 0.7rem; margin: 0.2rem 0 0; }
 dt, dd, p { margin: 0; font-size: inherit; }
 p { margin-top: 0.2rem; font-weight: 700; }
+
+@media (max-width: 36rem) {
+  dl { grid-template-columns: repeat(2, auto); }
+  .muted { display: none; }
+}

@@ -16,9 +16,9 @@ pub view RecordsPanel() {
   live ties = @records.count(record => record.is_tie())
   live rows = @records.map(record => row_of(record))
   live columns = [
-    column("day", "Date"),
-    column("kind", "Record for the date"),
-    column("outcome", "Outcome"),
+    column("day", "Date", width: 110),
+    column("kind", "Record for the date", width: 220),
+    column("outcome", "Outcome", width: 120),
     column("reading", "Reading", sortable: false, numeric: true),
     column("before", "Record until then", sortable: false, numeric: true),
   ]
@@ -45,7 +45,6 @@ pub view RecordsPanel() {
       table={@table}
       label="Records in the selected dates"
       empty="No day broke or tied a record."
-      cards={false}
       style.max-height="22rem"
     >
       view cell(row, field) {

@@ -80,7 +80,6 @@ view SpellsTable(kind: SpellKind, spells: List<Span>) {
     table={@table}
     label="The longest {kind.name} spells"
     empty="There are none."
-    cards={false}
     style.max-height="17rem"
   >
     view cell(row, field) {

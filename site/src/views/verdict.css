@@ -6,7 +6,7 @@
 }
 
 /* Room is kept for a long answer, so that the chart doesn't move while it's being brushed. */
-.story { display: flex; flex-direction: column; min-height: 11.5rem; padding: 0; }
+.story { display: flex; flex-direction: column; min-height: 12rem; padding: 0; }
 
 .headline {
   margin: 0.35rem 0 0.5rem;
@@ -14,6 +14,7 @@
   letter-spacing: -0.015em;
 }
 
+.headline.long { font-size: clamp(1.3rem, 2vw, 1.55rem); }
 .details { margin: 0; color: var(--muted-foreground); font-size: 1rem; line-height: 1.5; }
 
 .hint {
@@ -74,5 +75,5 @@
 }
 
 @media (max-width: 36rem) {
-  .story { min-height: 15rem; }
+  .story { min-height: 18rem; }
 }

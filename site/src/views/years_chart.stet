@@ -73,6 +73,7 @@ pub view YearsChart() {
   </div>
 }
 
+// A click is a shortcut for the year's button in the table, which the keyboard can reach.
 view YearBar(year: Ranked, columns: Columns, scale: Scale, base: Int) {
   x = columns.x(year.run.year)
   upper = scale.y(F64(max(base, year.figure)))
@@ -84,6 +85,7 @@ view YearBar(year: Ranked, columns: Columns, scale: Scale, base: Int) {
   <g
     class="year-bar {leaning.name}"
     class.selected={is_selected}
+    role="presentation"
     on.click={timeline.go_to(year.run.span)}
   >
     <title>"{years_text(year.run.span)}: {figure}"</title>
