@@ -44,7 +44,7 @@ type Reader {
 }
 
 pub fn read_sheet(text: Str, notation: Notation, today: Day) -> Sheet fails Refusal {
-  is_spaced = not text.bytes.any(byte => byte is ',' | ';' | '\t' | '|')
+  is_spaced = is_split_by_spaces(text)
   all_rows = if is_spaced { spaced_rows(text) } else { csv_rows(text) }
   (header, rows) = split_header(all_rows)
   width = if header.is_empty() { rows.first()?.cells.size else 0 } else { header.size }
@@ -56,6 +56,12 @@ pub fn read_sheet(text: Str, notation: Notation, today: Day) -> Sheet fails Refu
   for row in rows { reader.add(row) }
   (first, days) = in_order(reader.days) else fail Refusal.no_readings
   Sheet { first, days, header, columns, problems: reader.problems }
+}
+
+// It goes by most of the lines, since a title may have a comma.
+fn is_split_by_spaces(text: Str) -> Bool {
+  lines = text.lines().filter(line => not line.is_blank())
+  2 * lines.count(line => line.bytes.any(byte => byte is ',' | ';' | '\t' | '|')) < lines.size
 }
 
 fn spaced_rows(text: Str) -> List<Row> {
@@ -85,7 +91,7 @@ fn csv_rows(text: Str) -> List<Row> {
 // Returns the header and the rows below it. Any lines above it are a title or notes.
 fn split_header(rows: [Row]) -> (List<Text>, [Row]) {
   opening = rows[..min(rows.size, most_lines_before_header)]
-  at = opening.find_last_where(row => from_header(row.cells) is not none) else return ([], rows)
+  at = opening.find_where(row => from_header(row.cells) is not none) else return ([], rows)
   (rows[at].cells, rows[at + 1..])
 }
 

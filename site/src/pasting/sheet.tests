@@ -15,7 +15,7 @@ test "a table may come from a spreadsheet, a download or a printout" {
   text = each(
     "Rain\tDate\tMin\tMax\r\n1.5\t2026-07-14\t10\t20\r\n",
     "Datum;TX;TN;RR\n14.07.2026;20,0;10,0;1,5",
-    "Town Hall gauge\nYear Month Day Tmax Tmin Rain\n2026   7  14  20  10  1.5",
+    "Town Hall, Ames\nYear Month Day Tmax Tmin Rain\n2026   7  14  20  10  1.5",
     "latitude,longitude\n52,13\n\ntime,temperature_2m_max,temperature_2m_min,precipitation_sum\n2026-07-14,20,10,1.5",
     "\"NAME\",\"DATE\",\"PRCP\",\"TMAX\",\"TMIN\"\n\"AMES, IA\",\"2026-07-14\",\"1.5\",\"20\",\"10\"",
   )
@@ -51,6 +51,11 @@ test "what's doubtful is reported by its line, and counts as missing" {
 test "a blank in a table of spaces doesn't shift the rain into the low" {
   sheet = pasted("2026-07-01 20 10 3\n2026-07-02 20    3")
   expect sheet.days.size == 1 and sheet.problems.size == 1
+}
+
+test "two tables that are pasted together are both read" {
+  sheet = pasted("date,rain\n2026-06-30,1\ndate,rain\n2026-07-01,2")
+  expect sheet.days == [Weather { rain: 10 }, Weather { rain: 20 }]
 }
 
 expect pasted("") fails Refusal.unknown_columns

@@ -56,5 +56,8 @@ pub fn set_tolerance(tolerance: Tolerance) { @tolerance = tolerance }
 
 pub fn set_baseline_start(year: Int?) { @chosen_start = year }
 
-// Dates that suited one station may mean nothing at the next.
-pub fn start_over() { @chosen = none }
+// Dates that suited one station may mean nothing at the next, which may have only a rain gauge.
+pub fn start_over() {
+  @chosen = none
+  @measure = Measure.all.first_where(it => source.station.has_readings(it)) else :mean
+}

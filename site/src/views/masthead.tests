@@ -36,3 +36,10 @@ test "an invented century can be read in Fahrenheit, or replaced" {
   expect tab.texts(css(".station")) == [town(source.first_seed + 1)]
     and tab.texts(css(".details")) != before
 }
+
+test "a station with only a rain gauge opens on its rain" {
+  tab = open_tab("/")
+  paste(tab, "date,rain\n2025-07-01,3\n2026-07-01,9")
+  tab.click("Use these readings")
+  expect tab.texts(css(".headline")) == ["1 Jul 2026 was the wettest of 2 years"]
+}
