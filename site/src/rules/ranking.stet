@@ -6,8 +6,8 @@ import ./station { Measure, Station }
 // How many missing days are too many, for a temperature.
 pub table Tolerance | label: Str      | percent: Int {
   strict            | "None"          | 0
-  usual             | "Up to 1 in 10" | 10
-  lenient           | "Up to 1 in 5"  | 20
+  usual             | "A few"         | 10
+  lenient           | "Twice as many" | 20
 }
 
 // One year's dates. They belong to the year in which they begin.
@@ -119,8 +119,11 @@ pub fn Ranking.place_of(self, figure: Int) -> Place {
 
 pub fn Place.is_tied(self) -> Bool { @sharing > 1 }
 
-// A place is told from its nearer end, as "3rd coldest" and not "98th warmest".
-pub fn Place.is_nearer_top(self) -> Bool { @from_top <= @from_bottom }
+// A place is told from its nearer end, as "3rd coldest" and not "98th warmest". Rain leans to the
+// bottom, or else dates that are rainless in every year would tie for the wettest.
+pub fn Place.is_nearer_top(self, measure: Measure) -> Bool {
+  if measure == :rain { @from_top < @from_bottom } else { @from_top <= @from_bottom }
+}
 
 pub fn Place.from_nearer_end(self) -> Int { min(@from_top, @from_bottom) }
 

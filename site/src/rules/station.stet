@@ -53,7 +53,9 @@ pub fn Station.series(self, measure: Measure) -> read Series {
   }
 }
 
-pub fn Station.has_readings(self, measure: Measure) -> Bool { @series(measure).tally(@span).measured > 0 }
+pub fn Station.has_readings(self, measure: Measure) -> Bool {
+  @series(measure).tally(@span).measured > 0
+}
 
 pub fn Station.first_year(self) -> Int { year_of(@span.first) }
 

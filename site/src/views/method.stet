@@ -22,6 +22,10 @@ pub view Method() {
         <li>
           "A missing day is never counted as dry, and it ends a spell. A spell beside one is “at least” so long."
         </li>
+        <li>
+          "“A few” missing days are one in ten, and no more than ten a year. "
+          "A total of rain needs every one of its days."
+        </li>
       </ul>
     </details>
     <details>

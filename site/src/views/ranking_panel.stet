@@ -14,7 +14,7 @@ pub YearRow is fields.Fields
 
 // The table begins at whichever end the selected year is nearer to.
 live is_highest_first = inquiry.ranking.find(inquiry.selection)
-    .map(own => inquiry.ranking.place_of(own.figure).is_nearer_top())
+    .map(own => inquiry.ranking.place_of(own.figure).is_nearer_top(inquiry.measure))
   else true
 
 pub view RankingPanel() {

@@ -34,7 +34,9 @@ view Story() {
       <Icon name={icons.clipboard_copy}/>"Copy this"
     </button>
   </div>
-  <h2 class="headline" class.long={found.headline.char_count() > 48} aria-live="polite">{found.headline}</h2>
+  <h2 class="headline" class.long={found.headline.char_count() > 48} aria-live="polite">
+    {found.headline}
+  </h2>
   <p class="details">{found.details.join(" ")}</p>
   <p class="hint">
     <Icon name={icons.move_horizontal}/>

@@ -23,5 +23,5 @@ test "pasted readings open on the month so far, ranked four ways" {
   expect copied.starts_with(
     "Millbrook: 1–10 Jun 2025 was the driest of 4 years. The total rainfall was 12.0 mm"
   )
-  expect copied.ends_with("2022 and 2023 are left out for missing days.")
+  expect copied.ends_with("Missing days keep 2022 and 2023 out of the ranking.")
 }

@@ -56,7 +56,7 @@ table figure_name(measure: Measure) -> Str {
 }
 
 pub fn answer(station: Station, question: Question, ranking: Ranking) -> Finding {
-  own = ranking.find(question.selection) else return too_patchy(station, question)
+  own = ranking.find(question.selection) else return too_patchy(station, question, ranking)
   var details: List<Text> = [figure_sentence(station.units, question, own.figure)]
   if ranking.ranked.size == 1 {
     headline = "{span_text(question.selection)} has no other year to be ranked against"
@@ -70,11 +70,11 @@ pub fn answer(station: Station, question: Question, ranking: Ranking) -> Finding
     headline: headline_of(question, place, ranking.ranked.size),
     details: details + left_out_sentences(ranking),
     rarity: rarity_of(place, ranking.ranked.size),
-    leaning: leaning_of(question.measure, place.is_nearer_top()),
+    leaning: leaning_of(question.measure, place.is_nearer_top(question.measure)),
   }
 }
 
-fn too_patchy(station: Station, question: Question) -> Finding {
+fn too_patchy(station: Station, question: Question, ranking: Ranking) -> Finding {
   tally = station.series(question.measure).tally(question.selection)
   days = question.selection.days()
   var details: List<Text> = [
@@ -86,6 +86,10 @@ fn too_patchy(station: Station, question: Question) -> Finding {
   ]
   if question.measure == :rain and tally.sum > 0 {
     details.push("At least {station.units.show(:rain, tally.sum)} fell.")
+    beaten = ranking.ranked.count(year => year.figure < tally.sum)
+    if beaten > 0 {
+      details.push("That alone beats {beaten} of the {ranking.ranked.size} years that are ranked.")
+    }
   }
 
   Finding { headline: "{span_text(question.selection)} can’t be ranked", details }
@@ -93,7 +97,7 @@ fn too_patchy(station: Station, question: Question) -> Finding {
 
 // Returns words such as "3rd warmest" or "driest".
 pub fn place_text(measure: Measure, place: Place) -> Text {
-  word = superlative(leaning_of(measure, place.is_nearer_top()))
+  word = superlative(leaning_of(measure, place.is_nearer_top(measure)))
   if place.from_nearer_end() == 1 { word } else { "{ordinal(place.from_nearer_end())} {word}" }
 }
 
@@ -106,7 +110,8 @@ fn headline_of(question: Question, place: Place, years: Int) -> Text {
 
   standing =
     "{if place.is_tied() { "tied for" } else { verb }} the {place_text(question.measure, place)}"
-  "{span_text(question.selection)} {standing}{noun} of {years} years"
+  rivals = if question.selection.days() > 366 { "overlapping periods" } else { "years" }
+  "{span_text(question.selection)} {standing}{noun} of {years} {rivals}"
 }
 
 // The years that tie count too, since a dry day that ties with sixty others is nothing special.
@@ -134,7 +139,7 @@ fn tie_sentence(ranking: Ranking, own: Ranked) -> Text {
 }
 
 fn since_sentence(units: Units, measure: Measure, ranking: Ranking, own: Ranked) -> Text {
-  is_high = ranking.place_of(own.figure).is_nearer_top()
+  is_high = ranking.place_of(own.figure).is_nearer_top(measure)
   word = comparative(leaning_of(measure, is_high))
   earlier = ranking.ranked.filter(year => year.run.year < own.run.year)
   rival = earlier.last_where(year => if is_high {
@@ -150,5 +155,5 @@ fn left_out_sentences(ranking: Ranking) -> List<Text> {
   years = ranking.left_out.map(year => years_text(year.run.span))
   if years.is_empty() { return [] }
   subject = if years.size > most_years_to_name { "{years.size} years" } else { listed(years) }
-  ["{subject} {if years.size == 1 { "is" } else { "are" }} left out for missing days."]
+  ["Missing days keep {subject} out of the ranking."]
 }

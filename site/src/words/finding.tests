@@ -24,7 +24,7 @@ test "a tie is called a tie, and the last warmer year is an earlier one" {
     "The mean temperature was 20.0 °C, which is 4.5 °C above the 2001–2021 normal.",
     "That ties with 2010.",
     "These dates were last warmer in 2005, at 23.0 °C.",
-    "2008 is left out for missing days.",
+    "Missing days keep 2008 out of the ranking.",
   ]
 }
 
@@ -47,3 +47,29 @@ test "a first place that most years share isn't unusual" {
 }
 
 expect ask("2008-06-01", :rain, 20).headline == "1 Jun 2008 can’t be ranked"
+
+fn ask_about_rain(selection: Span) -> Finding {
+  record = dates("2001-01-01", "2004-12-31")
+  desert = mild_station(record, [
+    (record, Weather { rain: 0 }),
+    (only("2001-06-01"), Weather { rain: 900 }),
+    (only("2004-06-01"), Weather { rain: 50 }),
+    (only("2004-06-02"), Weather {}),
+  ])
+  question = Question { selection, measure: :rain, normal: none, baseline: record }
+  answer(desert, question, rank(desert, :rain, :usual, selection))
+}
+
+test "dates on which it never rains aren't called the wettest" {
+  expect ask_about_rain(only("2004-03-01")).headline == "1 Mar 2004 tied for the driest of 4 years"
+}
+
+test "rain with a gap isn't ranked, but what was measured is a floor" {
+  expect ask_about_rain(dates("2004-06-01", "2004-06-30")).details[1..]
+    == ["At least 5.0 mm fell.", "That alone beats 2 of the 3 years that are ranked."]
+}
+
+test "runs of more than a year are said to overlap" {
+  expect ask_about_rain(dates("2001-01-01", "2002-12-31")).headline
+    == "2001–2002 was the wettest of 2 overlapping periods"
+}
