@@ -1,4 +1,6 @@
 import test_tabs { css, open_tab }
+import ./rules/calendar { date_of }
+import ./rules/examples { dates }
 
 with test_tabs
 
@@ -22,4 +24,42 @@ test "a long answer doesn't push the chart down" {
   tab.type("From", "1969-11-21")
   tab.type("To", "1970-02-21")
   expect tab.bounding_box(css(".chart")).y == top
+}
+
+// Each year is a tenth of a degree warmer than the one before.
+fn long_download() -> Text {
+  record = dates("1869-01-01", "2026-12-31")
+  var text = "STATION,NAME,DATE,PRCP,TMAX,TMIN"
+  for day in record.first..=record.last {
+    date = date_of(day)
+    text.add(
+      "\nUS0001,\"LONG PARK, NY US\",{date},{day.floor_mod(40)},{date.year - 1800},{date.year - 1900}"
+    )
+  }
+
+  text
+}
+
+test "158 years can be opened, kept and brushed" {
+  set_time_limit(120s)
+  tab = open_tab("/")
+  tab.click("Paste readings")
+  tab.type("Written in", "Tenths of °C and of millimeters (raw GHCN)")
+  tab.add_file("long.csv", "text/csv", long_download().bytes)
+  tab.drop_files(css(".drop-zone"), ["long.csv"])
+  tab.click("Use these readings")
+  tab.reload()
+  expect tab.texts(css(".headline")) == ["December 2026 was the warmest of 158 years"]
+  expect tab.has_text(css(".details"), "was 17.6 °C")
+  tab.click("All")
+  tab.point_at(css(".chart"), 1.0, 100.0)
+  tab.pointer_down()
+  tab.point_at(css(".chart"), tab.bounding_box(css(".chart")).width * 99.5 / 158.0, 100.0)
+  tab.pointer_up()
+  expect tab.has_text(css(".selection-label"), "1869–1968")
+}
+
+test "no random use breaks the page" {
+  set_time_limit(120s)
+  open_tab("/").run_random_steps(40)
 }

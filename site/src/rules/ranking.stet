@@ -34,6 +34,10 @@ pub fn most_missing(measure: Measure, tolerance: Tolerance, span: Span) -> Int {
 // It's none if too many days are missing.
 pub fn figure_of(series: Series, measure: Measure, tolerance: Tolerance, span: Span) -> Int? {
   claim (result is none) == (series.tally(span).missing > most_missing(measure, tolerance, span))
+  claim if measure != :rain and result is some(mean) {
+    readings = series.tally(span).measured * measure.readings_a_day
+    2 * (mean * readings - series.tally(span).sum).abs() <= readings
+  }
 
   // No figure rests on less than four fifths of its days, and no gap passes for a day without rain.
   claim if result is not none { 5 * series.tally(span).measured >= 4 * span.days() }
