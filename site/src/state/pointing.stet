@@ -66,12 +66,23 @@ pub fn cancel() {
 
 pub fn leave() { @position = none }
 
-// A plain turn of the wheel is left to scroll the page.
 pub fn turn_wheel(event: PointerEvent) {
-  if not (event.ctrl or event.meta or event.dx.abs() > event.dy.abs()) { return }
+  motion = wheel_motion(event) else return
   event.prevent_default()
-  follow(gestures.wheel(event), event.width)
+  follow(motion, event.width)
 }
+
+// A plain turn of the wheel is left to scroll the page.
+fn wheel_motion(event: PointerEvent) -> gestures.Motion? {
+  if event.ctrl or event.meta or event.dx.abs() > event.dy.abs() {
+    gestures.wheel(event)
+  } else {
+    none
+  }
+}
+
+// A page test can't hold Ctrl while it turns the wheel.
+expect (wheel_motion(PointerEvent { dy: -100.0, ctrl: true })?.scale else 0.0) > 1.0
 
 pub fn dive(event: PointerEvent) { timeline.dive_into(bar_under(event)) }
 

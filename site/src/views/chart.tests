@@ -89,3 +89,11 @@ test "pointing at a day gives its readings beside its normals" {
   point_at(tab, "2025-06-10")
   expect tab.texts(css(".readout dd:not(.muted)")) == ["20.0 °C", "10.0 °C", "12.0 mm"]
 }
+
+test "a plain wheel moves the chart only if it's turned sideways" {
+  tab = open_millbrook()
+  tab.scroll_by(css(".chart"), -tab.bounding_box(css(".chart")).width, 0.0)
+  expect tab.name_of(css(".chart")).ends_with("6 Sep 2024 – 6 Mar 2025")
+  tab.scroll_by(css(".chart"), 0.0, -100.0)
+  expect tab.name_of(css(".chart")).ends_with("6 Sep 2024 – 6 Mar 2025")
+}

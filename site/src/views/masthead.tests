@@ -43,3 +43,12 @@ test "a station with only a rain gauge opens on its rain" {
   tab.click("Use these readings")
   expect tab.texts(css(".headline")) == ["1 Jul 2026 was the wettest of 2 years"]
 }
+
+test "if another tab replaces the readings, a selection that they don't cover is dropped" {
+  tab = open_millbrook()
+  tab.click("Whole year")
+  other = open_tab("/")
+  paste(other, "1950-07-01,20,10,3")
+  other.click("Use these readings")
+  expect tab.has_text(css(".headline"), "1 Jul 1950") and tab.value("From") == "1950-07-01"
+}
