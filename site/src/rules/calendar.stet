@@ -56,9 +56,37 @@ pub fn Span.is_whole_months(self) -> Bool {
   first.day == 1 and last.day == time.days_in_month(last.year, last.month)
 }
 
+// Whether a day has one of this span's dates, when they begin in `year`. It goes by the calendar's
+// page, and counts no days. Whole months run to the 31st, however few days the last one has.
+pub spec fn Span.has_date_of(self, day: Day, year: Int) -> Bool {
+  (from, to, date) = (date_of(@first), date_of(@last), date_of(day))
+  is_whole = from.day == 1 and to.day == time.days_in_month(to.year, to.month)
+  date_key(0, from.month, from.day)
+    <= date_key(date.year - year, date.month, date.day)
+    <= date_key(to.year - from.year, to.month, if is_whole { 31 } else { to.day })
+}
+
+spec fn date_key(year: Int, month: Int, day: Int) -> Int { year * 10_000 + month * 100 + day }
+
+// Whether these dates, when they begin in `year`, are within the years that a Date can have.
+pub spec fn Span.fits_calendar(self, year: Int) -> Bool {
+  year >= 0 and year + year_of(@last) - year_of(@first) <= 9999
+}
+
 // Returns the same dates, beginning in another year. Whole months stay whole, however long their
 // February is. It's none for 29 February alone, in a year that hasn't got one.
 pub fn Span.in_year(self, year: Int) -> Span? {
+  claim if result is some(span) {
+    every day: Day { span.has(day) == @has_date_of(day, year) }
+  }
+
+  claim if result is none and @fits_calendar(year) {
+    every day: Day { not @has_date_of(day, year) }
+  }
+
+  claim if result is some(span) { year_of(span.first) == year }
+  claim if year == year_of(@first) { result == self }
+
   (from, to) = (date_of(@first), date_of(@last))
   end_year = year + (to.year - from.year)
   first = day_on(year, from.month, from.day) else try day_on(year, 3, 1)

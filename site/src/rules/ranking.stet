@@ -1,5 +1,5 @@
 // Ranks a run of dates against the same dates in every other year.
-import ./calendar { Span, year_of }
+import ./calendar { Day, Span, year_of }
 import ./series { Series, divide_rounded }
 import ./station { Measure, Station }
 
@@ -27,6 +27,10 @@ pub data Place { from_top: Int, from_bottom: Int, sharing: Int }
 // without a tenth of its days might have lost its whole January, so a long run of temperatures is
 // also held to 10 or 20 missing days a year.
 pub fn most_missing(measure: Measure, tolerance: Tolerance, span: Span) -> Int {
+  claim every missing: Int {
+    (missing > result) == are_too_many(missing, span.days(), measure, tolerance)
+  }
+
   if measure == :rain { return 0 }
   min(span.days() * tolerance.percent / 100, span.days().ceil_div(366) * tolerance.percent)
 }
@@ -52,24 +56,140 @@ pub fn figure_of(series: Series, measure: Measure, tolerance: Tolerance, span: S
   divide_rounded(tally.sum, tally.measured * measure.readings_a_day)
 }
 
+// A run has each of the selected dates that its year has, and no other day.
+spec fn is_like(run: Run, selection: Span) -> Bool {
+  every day: Day { run.span.has(day) == selection.has_date_of(day, run.year) }
+}
+
+// A year is compared if the record covers any of the selected dates in it.
+spec fn is_compared(year: Int, selection: Span, record: Span) -> Bool {
+  selection.fits_calendar(year)
+    and any day: Day { record.has(day) and selection.has_date_of(day, year) }
+}
+
 // Returns the same dates in each year, oldest first, as far as they touch the station's record.
 pub fn runs_like(selection: Span, record: Span) -> List<Run> {
+  claim every run in result { is_like(run, selection) and run.span.overlaps(record) }
+  claim every later in 0..result.size {
+    every earlier in 0..later { result[earlier].year < result[later].year }
+  }
+
+  claim every year in 0..=9999 {
+    if is_compared(year, selection, record) { result.any(run => run.year == year) }
+  }
+
+  claim if selection.overlaps(record) { result.any(run => run.span == selection) }
+
   years_crossed = year_of(selection.last) - year_of(selection.first)
   var runs = List<Run>()
-  for year in year_of(record.first) - years_crossed..=year_of(record.last) {
+  for year in year_of(record.first) - years_crossed..year_of(record.last) + 1 {
+    invariant every seen in year_of(record.first) - years_crossed..year {
+      if selection.in_year(seen) is some(span) and span.overlaps(record) {
+        runs.has(Run { year: seen, span })
+      }
+    }
+
     if selection.in_year(year) is some(span) and span.overlaps(record) {
       runs.push(Run { year, span })
     }
   }
 
+  prove selection.in_year(year_of(selection.first)) == selection
+  prove every year in 0..=9999 {
+    if is_compared(year, selection, record) { runs.any(run => run.year == year) }
+  } by {
+    compared_year_is_tried(year, selection, record)
+  }
+
   runs
 }
 
+proof fn compared_year_is_tried(year: Int, selection: Span, record: Span) {
+  require 0 <= year <= 9999 and is_compared(year, selection, record)
+  claim year + year_of(selection.last) - year_of(selection.first) >= year_of(record.first)
+  claim year <= year_of(record.last)
+  claim selection.in_year(year) is some(span) and span.overlaps(record)
+}
+
+// This is the README's rule, in its own numbers.
+spec fn are_too_many(missing: Int, days: Int, measure: Measure, tolerance: Tolerance) -> Bool {
+  if measure == :rain or tolerance == :strict { return missing > 0 }
+  years = (days + 365) / 366
+  if tolerance == :usual { return missing * 10 > days or missing > 10 * years }
+  missing * 5 > days or missing > 20 * years
+}
+
+// Rain is the total, and a temperature is the nearest mean of the days that were measured.
+spec fn has_true_figure(year: Ranked, series: Series, measure: Measure) -> Bool {
+  sum = series.sum_over(year.run.span.first, year.run.span.last)
+  if measure == :rain { return year.figure == sum }
+  readings = (year.run.span.days() - year.missing) * if measure == :mean { 2 } else { 1 }
+  readings > 0 and 2 * (year.figure * readings - sum).abs() <= readings
+}
+
+spec fn Ranking.mentions(self, year: Int) -> Int {
+  @ranked.count(it => it.run.year == year) + @left_out.count(it => it.run.year == year)
+}
+
 pub fn rank(station: Station, measure: Measure, tolerance: Tolerance, selection: Span) -> Ranking {
+  spec series = station.series(measure)
+
+  // Each year is ranked or listed, and none is counted twice.
+  claim every year: Int { result.mentions(year) <= 1 }
+  claim every year in 0..=9999 {
+    if is_compared(year, selection, station.span) { result.mentions(year) == 1 }
+  }
+
+  claim every year in result.ranked {
+    span = year.run.span
+    is_like(year.run, selection)
+      and year.missing == series.missing_over(span.first, span.last)
+      and not are_too_many(year.missing, span.days(), measure, tolerance)
+      and has_true_figure(year, series, measure)
+  }
+
+  claim every year in result.left_out {
+    span = year.run.span
+    is_like(year.run, selection)
+      and span.overlaps(station.span)
+      and year.missing == series.missing_over(span.first, span.last)
+      and are_too_many(year.missing, span.days(), measure, tolerance)
+  }
+
+  // The sentences rely on finding the selected dates themselves, and on the oldest year being
+  // first.
+  claim if selection.overlaps(station.span) {
+    result.ranked.any(it => it.run.span == selection)
+      or result.left_out.any(it => it.run.span == selection)
+  }
+
+  claim every later in 0..result.ranked.size {
+    every earlier in 0..later {
+      result.ranked[earlier].run.year < result.ranked[later].run.year
+    }
+  }
+
+  // No year looks drier than it was because nobody read the gauge.
+  claim every year in result.ranked {
+    every day in year.run.span.first..=year.run.span.last {
+      measure != :rain or station.rain.on(day) is not none
+    }
+  }
+
   rank_runs(station.series(measure), measure, tolerance, runs_like(selection, station.span))
 }
 
 fn rank_runs(series: Series, measure: Measure, tolerance: Tolerance, runs: [Run]) -> Ranking {
+  proved require every later in 0..runs.size {
+    every earlier in 0..later { runs[earlier].year < runs[later].year }
+  }
+
+  claim every later in 0..result.ranked.size {
+    every earlier in 0..later {
+      result.ranked[earlier].run.year < result.ranked[later].run.year
+    }
+  }
+
   // No year goes unmentioned.
   claim result.ranked.size + result.left_out.size == runs.size
   claim every run in runs {
@@ -78,7 +198,12 @@ fn rank_runs(series: Series, measure: Measure, tolerance: Tolerance, runs: [Run]
 
   claim every year in result.ranked {
     figure_of(series, measure, tolerance, year.run.span) == year.figure
+      and year.missing == series.tally(year.run.span).missing
   }
+
+  claim every year in result.ranked { runs.has(year.run) }
+  claim every year in result.left_out { runs.has(year.run) }
+  claim every year: Int { result.mentions(year) == runs.count(run => run.year == year) }
 
   claim every year in result.left_out {
     year.missing == series.tally(year.run.span).missing

@@ -48,12 +48,37 @@ pub fn Series.during(self, span: Span) -> [Reading?] {
   @readings[@position(span.first)..@position(span.last + 1)]
 }
 
+pub spec fn Series.sum_over(self, first: Day, last: Day) -> Int {
+  range_list(first, last + 1).sum(day => @on(day) else 0)
+}
+
+pub spec fn Series.missing_over(self, first: Day, last: Day) -> Int {
+  range_list(first, last + 1).count(day => @on(day) is none)
+}
+
+proof fn slice_has_the_days(series: Series, first: Day, last: Day) {
+  require first <= last
+
+  spec slice = series.during(Span { first, last })
+  claim slice.sum(amount) == series.sum_over(first, last)
+  claim slice.count(is_measured) + series.missing_over(first, last) == last - first + 1
+
+  decreases last - first
+
+  if first < last { slice_has_the_days(series, first, last - 1) }
+}
+
 pub fn Series.tally(self, span: Span) -> Tally {
   claim result.sum == @during(span).sum(amount)
   claim result.measured == @during(span).count(is_measured)
+
+  // These go by the days themselves, so a slip in `position` or `amount` can't hide in them.
+  claim result.sum == @sum_over(span.first, span.last)
+  claim result.missing == @missing_over(span.first, span.last)
   claim result.measured + result.missing == span.days() and result.missing >= 0
   claim (result.missing == 0) == every day in span.first..=span.last { @on(day) is not none }
 
+  proof slice_has_the_days(self, span.first, span.last)
   (from, to) = (@position(span.first), @position(span.last + 1))
   measured = @counts[to] - @counts[from]
   Tally { sum: @sums[to] - @sums[from], measured, missing: span.days() - measured }

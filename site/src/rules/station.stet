@@ -26,10 +26,30 @@ pub type Station {
   pub readonly rain: Series,
   highs_plus_lows: Series,
 }
+  claim fills(@highs, @span) and fills(@lows, @span) and fills(@rain, @span)
+  claim fills(@highs_plus_lows, @span)
+
+spec fn fills(series: Series, span: Span) -> Bool {
+  series.first == span.first and series.first + series.readings.size == span.last + 1
+}
 
 // `days` has the weather of each day from `first` on.
 pub fn Station.new(name: Str, units: Units, first: Day, days: [Weather]) -> Station {
   require not days.is_empty()
+  claim result.name == name and result.units == units
+  claim result.span.first == first and result.span.last == first + days.size - 1
+
+  // Each reading is under its own day and measure, and a missing one is still missing.
+  claim every at, day in days {
+    result.highs.on(first + at) == day.high
+      and result.lows.on(first + at) == day.low
+      and result.rain.on(first + at) == day.rain
+  }
+
+  claim every at, day in days {
+    sum = result.series(:mean).on(first + at)
+    if day.high is some(high) and day.low is some(low) { sum == high + low } else { sum is none }
+  }
 
   Station {
     name,
@@ -45,6 +65,13 @@ pub fn Station.new(name: Str, units: Units, first: Day, days: [Weather]) -> Stat
 fn high_plus_low(day: Weather) -> Reading? { (try day.high) + (try day.low) }
 
 pub fn Station.series(self, measure: Measure) -> read Series {
+  claim if measure == :high { result == @highs }
+  claim if measure == :low { result == @lows }
+  claim if measure == :rain { result == @rain }
+  claim every day: Int {
+    if result.on(day) is not none { @span.first <= day <= @span.last }
+  }
+
   match measure {
     :mean => @highs_plus_lows
     :high => @highs
