@@ -1,7 +1,7 @@
 // What counts as a hot spell or a dry one at a station.
 import ./calendar { Span }
 import ./normals { nth_lowest }
-import ./spells { Threshold, find_spells }
+import ./spells { Threshold, are_in_order, find_spells, is_whole_run }
 import ./station { Measure, Station }
 
 pub table SpellKind | measure: Measure | fewest_days: Int {
@@ -10,6 +10,14 @@ pub table SpellKind | measure: Measure | fewest_days: Int {
 }
 
 pub fn spells_at(station: Station, kind: SpellKind, threshold: Threshold) -> List<Span> {
+  // The spells are just the whole runs of 3 or more highs, or of 7 or more readings of rain.
+  spec series = if kind == :hot { station.highs } else { station.rain }
+  spec shortest = if kind == :hot { 3 } else { 7 }
+  claim every span: Span {
+    result.has(span) == (is_whole_run(series, threshold, span) and span.days() >= shortest)
+  }
+
+  claim are_in_order(result)
   claim every spell in result {
     every day in spell.first..=spell.last { station.series(kind.measure).on(day) is not none }
   }

@@ -7,6 +7,8 @@ pub type Threshold = at_least(Int) | under(Int)
 
 fn Threshold.is_met_by(self, reading: Reading?) -> Bool {
   claim if reading is none { not result }
+  claim if reading is some(value) and self is :at_least(limit) { result == (value >= limit) }
+  claim if reading is some(value) and self is :under(limit) { result == (value < limit) }
 
   value = reading else return false
   match self {
@@ -15,8 +17,36 @@ fn Threshold.is_met_by(self, reading: Reading?) -> Bool {
   }
 }
 
+// The claims' own account of a hot or a dry day. It shares nothing with `is_met_by`, on purpose.
+pub spec fn qualifies(series: Series, threshold: Threshold, day: Int) -> Bool {
+  match (threshold, series.on(day)) {
+    (:at_least(limit), some(reading)) => reading >= limit
+    (:under(limit), some(reading)) => reading < limit
+    (_, none) => false
+  }
+}
+
+// Each of the span's days qualifies, and neither of the days beside it does.
+pub spec fn is_whole_run(series: Series, threshold: Threshold, span: Span) -> Bool {
+  (every day in span.first..=span.last { qualifies(series, threshold, day) })
+    and not qualifies(series, threshold, span.first - 1)
+    and not qualifies(series, threshold, span.last + 1)
+}
+
+// They're oldest first, and none is there twice.
+pub spec fn are_in_order(spells: [Span]) -> Bool {
+  every later in 0..spells.size {
+    every earlier in 0..later { spells[earlier].last < spells[later].first }
+  }
+}
+
 // Returns every unbroken run of days that meet the threshold, however short, oldest first.
 pub fn find_spells(series: Series, threshold: Threshold) -> List<Span> {
+  claim every spell in result { is_whole_run(series, threshold, spell) }
+  claim every span: Span {
+    if is_whole_run(series, threshold, span) { result.has(span) }
+  }
+
   claim every spell in result {
     every day in spell.first..=spell.last { threshold.is_met_by(series.on(day)) }
   }
@@ -68,11 +98,44 @@ pub fn last_longer(spells: [Span], spell: Span) -> Span? {
 
 // Returns the last spell of the same length, if there's been one since the last that was longer.
 pub fn last_tie(spells: [Span], spell: Span) -> Span? {
+  claim if result is some(tie) {
+    spells.has(tie) and tie.last < spell.first and tie.days() == spell.days()
+  }
+
+  // A tie is the latest spell that was as long, and one goes unsaid only if a longer one came
+  // after.
+  claim every other in spells {
+    if are_in_order(spells) and other.last < spell.first and other.days() >= spell.days() {
+      match result {
+        some(tie) => other.last <= tie.last
+        none => any longer in spells {
+          other.last <= longer.last < spell.first and longer.days() > spell.days()
+        }
+      }
+    }
+  }
+
   rival = try spells.last_where(other => other.last < spell.first and other.days() >= spell.days())
   if rival.days() == spell.days() { rival } else { none }
 }
 
 // With no reading on the day before or after, nobody knows when a spell really began or ended.
 pub fn may_be_longer(series: Series, spell: Span) -> Bool {
+  claim if result {
+    any day in spell.first - 1..=spell.last + 1 { series.on(day) is none }
+  }
+
   series.on(spell.first - 1) is none or series.on(spell.last + 1) is none
+}
+
+// A length that's given without "at least" is right, whatever the weather was on the missing days.
+pub proof fn no_gap_hides_an_exact_length(
+  known: Series,
+  actual: Series,
+  threshold: Threshold,
+  spell: Span,
+) {
+  require every day: Int { known.on(day) is none or known.on(day) == actual.on(day) }
+  require is_whole_run(known, threshold, spell)
+  claim may_be_longer(known, spell) or is_whole_run(actual, threshold, spell)
 }
