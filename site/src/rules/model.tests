@@ -4,7 +4,7 @@ import random
 import ./calendar { Span, date_of }
 import ./examples { dates }
 import ./ranking { LeftOut, Ranked, Ranking, Run, Tolerance, rank }
-import ./records { records_during }
+import ./records { Kind, Record, records_during }
 import ./station { Measure, Station, Weather }
 
 // It begins and ends partway through a year, and 1900 wasn't a leap year.
@@ -162,16 +162,50 @@ test "leap days, whole months and the record's ends are ranked as the plain mode
   expect_plain_rankings(each(1, 2, 3), selection)
 }
 
-test "the coldest nights are those that an observer would have noted, day by day" {
-  station = noisy_station(each(1, 2, 3))
-  var lowest = Map<(Int, Int), Int>(), expected = List<(Int, Bool)>()
-  for day in record.first..=record.last {
-    low = station.lows.on(day) else continue
-    date: (Int, Int) = (date_of(day).month, date_of(day).day)
-    if lowest.get(date) is some(before) and low <= before { expected.push((day, low == before)) }
-    lowest[date] = min(low, lowest.get(date) else low)
+// An observer keeps a book with each date's best reading and its year, and never sees a later day.
+fn observed_records(days: [Weather]) -> List<Record> {
+  var book = Map<(Kind, Int, Int), (Int, Int)>(), noted = List<Record>()
+  for offset, weather in days {
+    day = record.first + offset
+    date = date_of(day)
+    entries: List<(Kind, Int?, Int)> = [
+      (:warmest_day, weather.high, 1),
+      (:coldest_day, weather.high, -1),
+      (:warmest_night, weather.low, 1),
+      (:coldest_night, weather.low, -1),
+      (:wettest_day, weather.rain, 1),
+    ]
+    for (kind, entry, sign) in entries {
+      reading = entry else continue
+      page: (Kind, Int, Int) = (kind, date.month, date.day)
+      if book.get(page) is some((old_reading, old_year)) {
+        if sign * reading >= sign * old_reading and (kind, reading) != (:wettest_day, 0) {
+          noted.push(Record { day, kind, reading, old_reading, old_year })
+        }
+
+        if sign * reading <= sign * old_reading { continue }
+      }
+
+      book[page] = (reading, date.year)
+    }
   }
 
-  found = records_during(station, record).filter(it => it.kind == :coldest_night)
-  expect found.map(it => (Int(it.day), it.is_tie())) == expected
+  noted
+}
+
+test "the records are those that an observer would have noted, day by day" (
+  seed: Int,
+  from: u16,
+  length: u8,
+) {
+  days = patchy_days(seed)
+  (station, expected) = (Station("Patchy", :metric, record.first, days), observed_records(days))
+  found = records_during(station, record)
+  expect found == expected
+  expect found.all(it => it.is_tie() == (it.reading == it.old_reading))
+  expect Kind.all.all(kind => found.any(it => it.kind == kind and it.is_tie()))
+
+  first = record.first + Int(from) % record.days()
+  part = Span { first, last: first + length }
+  expect records_during(station, part) == expected.filter(it => part.has(it.day))
 }
