@@ -23,3 +23,20 @@ test "a wait is never rounded up" {
   expect time_between(day("2025-07-08"), day("2026-07-07")) == "11 months"
   expect time_between(day("2026-06-08"), day("2026-07-18")) == "40 days"
 }
+
+// A month is up on the same day of a later month, or on the 1st if a month hasn't got that day.
+test "a wait counts the months that are up" (start: i16, length: u16) {
+  (earlier, days) = (Int(start), Int(length) % 2000)
+  wanted = date_of(earlier).day
+  var months = 0
+  for passed in earlier + 1..=earlier + days {
+    (yesterday, today) = (date_of(passed - 1).day, date_of(passed).day)
+    if today == wanted or (today == 1 and yesterday < wanted) { months += 1 }
+  }
+
+  expect time_between(earlier, earlier + days) == match months {
+    0 | 1 => days.with_noun("day", "days")
+    2..=23 => "{months} months"
+    else => "{months / 12} years"
+  }
+}

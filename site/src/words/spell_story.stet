@@ -2,7 +2,7 @@
 import ../rules/calendar { Span }
 import ../rules/series { Series }
 import ../rules/spell_kinds { SpellKind }
-import ../rules/spells { last_longer, last_tie, may_be_longer }
+import ../rules/spells { are_in_order, last_longer, last_tie, may_be_longer }
 import ./phrases { day_text, days_text, ordinal, span_text, time_between }
 
 pub data Story { lead: Text, details: List<Text> = [] }
@@ -51,10 +51,18 @@ fn history(series: Series, spells: [Span], spell: Span) -> List<Text> {
 }
 
 pub fn length_text(series: Series, spell: Span) -> Text {
+  claim result.starts_with("at least ")
+    == (series.on(spell.first - 1) is none or series.on(spell.last + 1) is none)
+
   "{if may_be_longer(series, spell) { "at least " } else { "" }}{days_text(spell.days())}"
 }
 
 pub fn place_among(spells: [Span], spell: Span) -> Text {
+  claim if are_in_order(spells) and spells.has(spell) {
+    result.starts_with("tied ")
+      == any other in spells { other != spell and other.days() == spell.days() }
+  }
+
   place = ordinal(1 + spells.count(other => other.days() > spell.days()))
   if spells.count(other => other.days() == spell.days()) > 1 { "tied {place}" } else { place }
 }
