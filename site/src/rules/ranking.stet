@@ -131,6 +131,12 @@ spec fn Ranking.mentions(self, year: Int) -> Int {
   @ranked.count(it => it.run.year == year) + @left_out.count(it => it.run.year == year)
 }
 
+pub spec fn Ranking.is_oldest_first(self) -> Bool {
+  every later in 0..@ranked.size {
+    every earlier in 0..later { @ranked[earlier].run.year < @ranked[later].run.year }
+  }
+}
+
 pub fn rank(station: Station, measure: Measure, tolerance: Tolerance, selection: Span) -> Ranking {
   spec series = station.series(measure)
 
@@ -163,11 +169,7 @@ pub fn rank(station: Station, measure: Measure, tolerance: Tolerance, selection:
       or result.left_out.any(it => it.run.span == selection)
   }
 
-  claim every later in 0..result.ranked.size {
-    every earlier in 0..later {
-      result.ranked[earlier].run.year < result.ranked[later].run.year
-    }
-  }
+  claim result.is_oldest_first()
 
   // No year looks drier than it was because nobody read the gauge.
   claim every year in result.ranked {
@@ -184,11 +186,7 @@ fn rank_runs(series: Series, measure: Measure, tolerance: Tolerance, runs: [Run]
     every earlier in 0..later { runs[earlier].year < runs[later].year }
   }
 
-  claim every later in 0..result.ranked.size {
-    every earlier in 0..later {
-      result.ranked[earlier].run.year < result.ranked[later].run.year
-    }
-  }
+  claim result.is_oldest_first()
 
   // No year goes unmentioned.
   claim result.ranked.size + result.left_out.size == runs.size
@@ -227,6 +225,8 @@ pub fn Ranking.place_of(self, figure: Int) -> Place {
   claim result.from_top == 1 + @ranked.count(year => year.figure > figure)
   claim result.from_bottom == 1 + @ranked.count(year => year.figure < figure)
   claim result.sharing == @ranked.count(year => year.figure == figure)
+  claim result.from_top - 1 + result.sharing == @ranked.count(year => year.figure >= figure)
+  claim result.from_bottom - 1 + result.sharing == @ranked.count(year => year.figure <= figure)
 
   // Nothing is called first while another year beats it.
   claim (result.from_top == 1) == every year in @ranked { year.figure <= figure }
@@ -258,4 +258,25 @@ pub fn Place.from_nearer_end(self) -> Int { min(@from_top, @from_bottom) }
 
 pub fn Ranking.find(self, span: Span) -> Ranked? {
   @ranked.first_where(year => year.run.span == span)
+}
+
+// Returns the last year before this one with a higher figure, or with a lower. A tie doesn't count.
+pub fn Ranking.last_beyond(self, own: Ranked, is_higher: Bool) -> Ranked? {
+  spec sign = if is_higher { 1 } else { -1 }
+  claim if result is some(found) {
+    @ranked.has(found) and found.run.year < own.run.year and sign * found.figure > sign * own.figure
+  }
+
+  claim every other in @ranked {
+    if @is_oldest_first()
+        and other.run.year < own.run.year
+        and sign * other.figure > sign * own.figure {
+      result is some(found) and other.run.year <= found.run.year
+    }
+  }
+
+  @ranked.last_where(year => {
+    is_beyond = if is_higher { year.figure > own.figure } else { year.figure < own.figure }
+    is_beyond and year.run.year < own.run.year
+  })
 }

@@ -56,6 +56,32 @@ table figure_name(measure: Measure) -> Str {
 }
 
 pub fn answer(station: Station, question: Question, ranking: Ranking) -> Finding {
+  spec years = ranking.ranked
+  spec selected = years.first_where(year => year.run.span == question.selection)
+  claim (result.rarity == :unknown) == (selected is none or years.size < 10)
+  claim if selected is some(it) and years.size >= 10 {
+    as_extreme = min(
+      years.count(year => year.figure >= it.figure),
+      years.count(year => year.figure <= it.figure),
+    )
+    (result.rarity == :very_unusual) == (as_extreme * 20 <= years.size)
+      and (result.rarity == :ordinary) == (as_extreme * 10 > years.size)
+  }
+
+  claim if selected is some(it) and years.size > 1 {
+    result.headline.starts_with("{span_text(question.selection)} tied for ")
+      == (years.count(year => year.figure == it.figure) > 1)
+  }
+
+  // Dates aren't called wet unless some year was drier, nor cold unless some year was warmer.
+  claim if selected is some(it) and result.leaning == :wet {
+    years.any(year => year.figure < it.figure)
+  }
+
+  claim if selected is some(it) and result.leaning == :cold {
+    years.any(year => year.figure > it.figure)
+  }
+
   own = ranking.find(question.selection) else return too_patchy(station, question, ranking)
   var details: List<Text> = [figure_sentence(station.units, question, own.figure)]
   if ranking.ranked.size == 1 {
@@ -102,6 +128,8 @@ pub fn place_text(measure: Measure, place: Place) -> Text {
 }
 
 fn headline_of(question: Question, place: Place, years: Int) -> Text {
+  claim result.starts_with("{span_text(question.selection)} tied for ") == (place.sharing > 1)
+
   (verb, noun) = match question.measure {
     :high => ("had", " highs")
     :low => ("had", " lows")
@@ -141,13 +169,7 @@ fn tie_sentence(ranking: Ranking, own: Ranked) -> Text {
 fn since_sentence(units: Units, measure: Measure, ranking: Ranking, own: Ranked) -> Text {
   is_high = ranking.place_of(own.figure).is_nearer_top(measure)
   word = comparative(leaning_of(measure, is_high))
-  earlier = ranking.ranked.filter(year => year.run.year < own.run.year)
-  rival = earlier.last_where(year => if is_high {
-    year.figure > own.figure
-  } else {
-    year.figure < own.figure
-  }) else return "No earlier year in the ranking was {word}."
-
+  rival = ranking.last_beyond(own, is_high) else return "No earlier year in the ranking was {word}."
   "These dates were last {word} in {years_text(rival.run.span)}, at {units.show(measure.quantity, rival.figure)}."
 }
 
