@@ -11,16 +11,20 @@ const low_words = "low tmin tn min minimum mint mintemp tempmin mintemperature"
 const precipitation_words = "prcp precip precipitation pcpn rr"
 
 // These tell "Max Temp Flag" and "Max wind speed" from the temperature itself.
-const other_words = "flag attributes quality q qc time hours days probability wind gust gusts humidity rh pressure dew apparent soil grass"
+const other_words = "flag attributes quality q qc time hours days probability wind gust gusts humidity rh pressure dew apparent soil grass sea water record normal departure anomaly chance rate date datum datetime"
+
+// All sorts of things have a "max", and "min" may mean minutes. So a name that doesn't say that
+// it's a temperature can have only these other words.
+const plain_words = "t c f m deg degc degf degree degrees celsius fahrenheit tenths of in air daily day daytime night overnight observed"
 
 // It's none unless the row names a date and at least one kind of reading.
 pub fn from_header(row: [Text]) -> Columns? {
   columns = Columns {
     date: try date_columns(row),
-    high: reading_column(row, high_words),
-    low: reading_column(row, low_words),
+    high: temperature_column(row, high_words, low_words),
+    low: temperature_column(row, low_words, high_words),
     // If a table has both, its precipitation includes melted snow and its rain doesn't.
-    rain: reading_column(row, precipitation_words) else reading_column(row, "rain rainfall"),
+    rain: rain_column(row, precipitation_words) else rain_column(row, "rain rainfall"),
   }
 
   if columns.high is none and columns.low is none and columns.rain is none { return none }
@@ -42,14 +46,29 @@ fn column_called(row: [Text], wanted: Str) -> Int? {
   row.find_where(name => name.trim().equals_no_case_ascii(wanted))
 }
 
-fn reading_column(row: [Text], words: Str) -> Int? {
-  row.find_where(name => has_any(name, words) and not has_any(name, other_words))
+fn temperature_column(row: [Text], words: Str, opposites: Str) -> Int? {
+  row.find_where(name => {
+    if not has_any(name, words) or has_any(name, "{opposites} {other_words}") { return false }
+    (own, plain) = (words_in(name), words_in("{words} {plain_words}"))
+    own.any(word => word.contains("temp") or word is "tmax" | "tmin" | "tx" | "tn")
+      or own.all(word => plain.has(word))
+  })
+}
+
+fn rain_column(row: [Text], words: Str) -> Int? {
+  row.find_where(
+    name => has_any(name, words) and not has_any(name, "{high_words} {low_words} {other_words}")
+  )
 }
 
 fn has_any(name: Str, words: Str) -> Bool {
+  wanted = words_in(words)
+  words_in(name).any(word => wanted.has(word))
+}
+
+fn words_in(name: Str) -> List<Text> {
   letters = name.lower_ascii().bytes.map(byte => if byte is 'a'..='z' { byte } else { ' ' })
-  wanted = words.bytes.words().list()
-  letters.words().list().any(word => wanted.has(word))
+  letters.words().list().map(word => word.utf8_lossy())
 }
 
 // A row may leave off its last cells, and a table may lack a column.

@@ -14,3 +14,37 @@ test "a date may be in three columns" {
 
 expect from_header(["2026-07-04", "20", "10", "0"]) is none
 expect from_header(["Date", "Wind"]) is none
+
+test "a column that only sounds like a reading isn't taken for one" {
+  name = each(
+    "Sunshine (min)",
+    "Max rain rate",
+    "Max UV",
+    "High tide",
+    "Max/Min",
+    "Record high temp",
+    "Normal rain",
+    "Chance of rain",
+    "Max sea temperature",
+    "Date of max temp",
+  )
+  expect from_header(["Date", name, "Max", "Min", "Rain"])
+    == Columns { date: :whole(0), high: 2, low: 3, rain: 4 }
+  expect from_header(["Date", name]) is none
+}
+
+test "a high goes by many names" {
+  name = each(
+    "High (°F)",
+    "Daily max",
+    "T_max",
+    "TMAX (whole degrees)",
+    "MaxTemperature",
+    "Maximum temperature (Degree C)",
+    "max_air_temp",
+    "Température max",
+  )
+  expect from_header(["Date", name]) == Columns { date: :whole(0), high: 1, low: none, rain: none }
+}
+
+expect from_header(["Daily rain by date"]) is none
