@@ -36,13 +36,19 @@ pub fn read_cell(cell: Str, quantity: Quantity, notation: Notation) -> Cell {
   // In tenths, −99 is just a cold night.
   if blank_numbers.has(number) or (number == -99.0 and notation != :tenths) { return :blank }
   steps = if notation == :tenths { 1 } else { notation.units.steps(quantity) }
+
+  // Rounding would pass these off as readings, and often as a dry day.
+  if quantity == :rain and number < 0.0 { return :impossible }
+  if notation == :tenths and number != number.round() { return :impossible }
   (lowest, highest) = possible_range(notation.units, quantity)
   :reading((number * F64(steps)).round().to_int(low: lowest, high: highest) else return :impossible)
 }
 
 // Splits a date such as 2026-07-04, 4/7/2026 or 20260704 into its numbers, and drops any time.
 fn date_parts(cell: Str) -> (Int, Int, Int)? {
-  text = cell.trim().cut(' ').0.cut('T').0
+  (opening, rest) = cell.trim().cut(' ')
+  if rest is some(ending) and ends_with_reading(ending) { return none }
+  text = opening.cut('T').0
   if text.size == 8 and text.parse_digits(10) is some(digits) {
     return (digits / 10_000, digits / 100 % 100, digits % 100)
   }
@@ -52,25 +58,58 @@ fn date_parts(cell: Str) -> (Int, Int, Int)? {
   (try one.parse_digits(10), try two.parse_digits(10), try three.parse_digits(10))
 }
 
+// A line such as "2026-07-04 20,5 10,5 0,3" can be split at its commas by mistake. Its first cell
+// then ends with a number that's too short to be a time or a zone.
+fn ends_with_reading(text: Str) -> Bool {
+  word = (text.cut_last(' ').1 else text).replace("−", "-")
+  word.size <= 3 and word.to_int() is not none
+}
+
 // A year needs all four digits, since a hundred years of readings would have two of each short one.
-pub fn read_day(cell: Str, order: DateOrder) -> Day? {
-  (one, two, three) = try date_parts(cell)
+pub fn read_day(cell: Str, order: DateOrder) -> Day? { day_from(try date_parts(cell), order) }
+
+fn day_from(parts: (Int, Int, Int), order: DateOrder) -> Day? {
+  (one, two, three) = parts
   if one >= 1000 { return day_on(one, two, three) }
   if three < 1000 { return none }
   if order == :day_first { day_on(three, two, one) } else { day_on(three, one, two) }
 }
 
-// Returns the order in which more of the dates can be read. It's none if the two orders would give
-// different days and there's nothing to choose between them.
+// Whether some date can be read in this order alone.
+spec fn is_needed(cells: [Text], order: DateOrder) -> Bool {
+  other: DateOrder = if order == :day_first { :month_first } else { :day_first }
+  any cell in cells {
+    read_day(cell, order) is not none and read_day(cell, other) is none
+  }
+}
+
+spec fn order_matters(cells: [Text]) -> Bool {
+  any cell in cells { read_day(cell, :day_first) != read_day(cell, :month_first) }
+}
+
+// Returns the order in which the dates can be read. It's none if the two orders would give
+// different days and there's nothing to choose between them, or if some dates need one and some the
+// other.
 pub fn date_order(cells: [Text]) -> DateOrder? {
-  var day_first_lead = 0, differs = false
-  for cell in cells {
-    (day_first, month_first) = (read_day(cell, :day_first), read_day(cell, :month_first))
-    if day_first is not none { day_first_lead += 1 }
-    if month_first is not none { day_first_lead -= 1 }
-    if day_first != month_first { differs = true }
+  claim if result == :day_first { not is_needed(cells, :month_first) }
+  claim if result == :month_first { not is_needed(cells, :day_first) }
+  claim (result is none)
+    == (order_matters(cells) and is_needed(cells, :day_first) == is_needed(cells, :month_first))
+
+  var needs_day_first = false, needs_month_first = false, differs = false
+  for at, cell in cells {
+    invariant differs == order_matters(cells[..at])
+    invariant needs_day_first == is_needed(cells[..at], :day_first)
+    invariant needs_month_first == is_needed(cells[..at], :month_first)
+
+    parts = date_parts(cell) else continue
+    (day_first, month_first) = (day_from(parts, :day_first), day_from(parts, :month_first))
+    if day_first == month_first { continue }
+    differs = true
+    if month_first is none { needs_day_first = true }
+    if day_first is none { needs_month_first = true }
   }
 
-  if day_first_lead == 0 and differs { return none }
-  if day_first_lead < 0 { :month_first } else { :day_first }
+  if differs and needs_day_first == needs_month_first { return none }
+  if needs_month_first { :month_first } else { :day_first }
 }

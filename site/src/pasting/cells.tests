@@ -33,3 +33,21 @@ test "the order of day and month is never guessed" {
   expect date_order(["4/7/2026", "5/7/2026"]) is none
   expect date_order(["2026-07-04"]) is not none
 }
+
+test "dates in both orders aren't settled by a vote" {
+  expect date_order(["13/1/2026", "14/1/2026", "1/15/2026", "2/1/2026"]) is none
+  expect date_order(["13/1/2026", "14/13/2026", "Total", "2026-01-15"]) == :day_first
+}
+
+test "a date may be followed by a time, but not by a reading" {
+  time = each("9:00 AM", "0900", "00:00:00 -0500", "Sat")
+  expect read_day("2026-07-04 {time}", :day_first) == day("2026-07-04")
+  expect read_day("2026-07-04 {each("20", "−12", "M 10", "09:00 105")}", :day_first) is none
+}
+
+test "a doubtful number isn't rounded into a dry day" {
+  expect read_cell("-0.04", :rain, :metric) == :impossible
+  expect read_cell(each("0.4", "1,234"), :rain, :tenths) == :impossible
+  expect read_cell("-0.0", :rain, :metric) == :reading(0)
+  expect read_cell("12.0", :rain, :tenths) == :reading(12)
+}

@@ -61,6 +61,7 @@ test "two tables that are pasted together are both read" {
 expect pasted("") fails Refusal.unknown_columns
 expect pasted("2026-07-01,3") fails Refusal.unknown_columns
 expect pasted("date,rain\n2026-07-01,M") fails Refusal.no_readings
+expect pasted("2026-07-01 20,5 10,5 0,3") fails Refusal.no_readings
 expect pasted("4/7/2026,20,10,0") fails Refusal.unclear_dates
 expect pasted("date,rain\n\"2026-07-01,3") fails Refusal.broken_quotes
 
