@@ -65,6 +65,9 @@ fn ends_with_reading(text: Str) -> Bool {
   word.size <= 3 and word.to_int() is not none
 }
 
+// It needn't be a date that exists.
+pub fn looks_like_date(cell: Str) -> Bool { date_parts(cell) is not none }
+
 // A year needs all four digits, since a hundred years of readings would have two of each short one.
 pub fn read_day(cell: Str, order: DateOrder) -> Day? { day_from(try date_parts(cell), order) }
 

@@ -31,7 +31,7 @@ pub fn from_header(row: [Text]) -> Columns? {
   columns
 }
 
-fn date_columns(row: [Text]) -> DateColumns? {
+pub fn date_columns(row: [Text]) -> DateColumns? {
   if column_called(row, "year") is some(year)
       and column_called(row, "month") is some(month)
       and column_called(row, "day") is some(day) {

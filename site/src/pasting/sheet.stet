@@ -4,8 +4,8 @@ import csv
 import ../rules/calendar { Day, year_of }
 import ../rules/station { Temperature, Weather }
 import ../rules/units { Quantity }
-import ./cells { DateOrder, Notation, date_order, read_cell, read_day }
-import ./columns { Columns, cell_at, from_header, without_header }
+import ./cells { DateOrder, Notation, date_order, looks_like_date, read_cell, read_day }
+import ./columns { Columns, cell_at, date_columns, from_header, without_header }
 
 // The oldest daily records begin in the 1700s, so an earlier year is a slip.
 const earliest_year = 1700
@@ -29,7 +29,8 @@ pub data Sheet {
   problems: List<Problem>,
 }
 
-type Row { line: Int, cells: List<Text> }
+// A stray row belongs to another table, so nobody knows what its columns hold.
+type Row { line: Int, cells: List<Text>, is_stray: Bool = false }
 
 // If cells are set apart by spaces, a blank one shifts the rest, so `needs_every_cell` is true.
 type Reader {
@@ -45,12 +46,14 @@ type Reader {
 
 pub fn read_sheet(text: Str, notation: Notation, today: Day) -> Sheet fails Refusal {
   is_spaced = is_split_by_spaces(text)
-  all_rows = if is_spaced { spaced_rows(text) } else { csv_rows(text) }
-  (header, rows) = split_header(all_rows)
+  var rows = if is_spaced { spaced_rows(text) } else { csv_rows(text) }
+  header = take_header(edit rows)
   width = if header.is_empty() { rows.first()?.cells.size else 0 } else { header.size }
-  if header.is_empty() and width != 4 { fail Refusal.unknown_columns }
+  if header.is_empty() and (width != 4 or is_heading(rows, 0)) { fail Refusal.unknown_columns }
   columns = from_header(header) else without_header
-  order = date_order(rows.map(row => columns.date_in(row.cells))) else fail Refusal.unclear_dates
+  mark_strays(edit rows, header, columns)
+  dates = rows.map(row => if row.is_stray { "" } else { columns.date_in(row.cells) })
+  order = date_order(dates) else fail Refusal.unclear_dates
 
   var reader = Reader { columns, width, needs_every_cell: is_spaced, notation, order, today }
   for row in rows { reader.add(row) }
@@ -88,11 +91,50 @@ fn csv_rows(text: Str) -> List<Row> {
   rows
 }
 
-// Returns the header and the rows below it. Any lines above it are a title or notes.
-fn split_header(rows: [Row]) -> (List<Text>, [Row]) {
+// Removes the header, and any title or notes above it. A dated line up there stays, to be reported.
+fn take_header(edit rows: List<Row>) -> List<Text> {
   opening = rows[..min(rows.size, most_lines_before_header)]
-  at = opening.find_where(row => from_header(row.cells) is not none) else return ([], rows)
-  (rows[at].cells, rows[at + 1..])
+  at = opening.find_where(row => from_header(row.cells) is not none) else return []
+  header = rows.remove(at)
+  for edit row in rows[..at] { row.is_stray = true }
+  rows.retain(row => not row.is_stray or looks_like_date(cell_at(row.cells, 0)))
+  header.cells
+}
+
+// Marks the rows from each different heading to the next copy of the header.
+fn mark_strays(edit rows: [Row], header: [Text], columns: Columns) {
+  var is_stray = false, is_just_below_header = true
+  for at in 0..rows.size {
+    if rows[at].is_stray { continue }
+    cells = rows[at].cells
+    if looks_like_date(columns.date_in(cells)) {
+      is_just_below_header = false
+    } else if from_header(cells) is some(named) {
+      is_stray = named != columns or (not header.is_empty() and names(cells) != names(header))
+      is_just_below_header = true
+    } else if not is_just_below_header and is_heading(rows, at) {
+      // Just below a header, it would only have given the units.
+      is_stray = true
+    }
+
+    rows[at].is_stray = is_stray
+  }
+}
+
+// A second file may begin with a byte-order mark.
+fn names(header: [Text]) -> List<Text> {
+  header.map(name => name.replace("\u{feff}", "").trim().lower_ascii())
+}
+
+// A heading is as wide as the next row, and either names a date or has words and no figures.
+fn is_heading(rows: [Row], at: Int) -> Bool {
+  cells = rows[at].cells
+  if rows.get(at + 1)?.cells.size != cells.size { return false }
+  if date_columns(cells) is not none { return true }
+  kinds = cells.map(cell => read_cell(cell, :rain, :metric))
+  kinds.all(kind => kind is :unreadable | :blank)
+    and kinds.count(kind => kind == :unreadable) >= 2
+    and not cells.any(cell => looks_like_date(cell))
 }
 
 fn Reader.report(edit self, row: Row, message: Str) {
@@ -100,6 +142,10 @@ fn Reader.report(edit self, row: Row, message: Str) {
 }
 
 fn Reader.add(edit self, row: Row) {
+  if row.is_stray {
+    return @report(row, "It’s in another table, whose columns may differ.")
+  }
+
   if row.cells.size > @width or (@needs_every_cell and row.cells.size < @width) {
     return @report(row, "It should have {@width} cells, but has {row.cells.size}.")
   }

@@ -58,6 +58,42 @@ test "two tables that are pasted together are both read" {
   expect sheet.days == [Weather { rain: 10 }, Weather { rain: 20 }]
 }
 
+test "a table with another header isn't read under the first one's columns" {
+  other = each("date,rain,high (C)", "date,high (F),rain", "date,T,RH", "Fecha,Viento,Nieve")
+  sheet = pasted("""
+    date,high (C),rain
+    2026-07-01,20,3
+    {other}
+    2026-07-02,15,0
+    \u{feff}Date, High (C), Rain
+    2026-07-03,21,4
+    """)
+  expect sheet.days
+    == [Weather { high: 200, rain: 30 }, Weather {}, Weather { high: 210, rain: 40 }]
+  expect sheet.problems.map(problem => problem.line) == [3, 4, 5]
+}
+
+test "another table's dates don't settle the order of these" {
+  expect pasted("date,rain\n4/7/2026,3\ndate,snow\n7/14/2026,0") fails Refusal.unclear_dates
+}
+
+test "readings above the header aren't dropped in silence" {
+  sheet = pasted("Ames\n2026-06-30,20,10,3\ndate,rain,low,high\n2026-07-01,3,10,20")
+  expect sheet.days == [Weather { high: 200, low: 100, rain: 30 }]
+  expect sheet.problems
+    == [Problem { line: 2, message: "It’s in another table, whose columns may differ." }]
+}
+
+test "units, notes and totals don't end a table" {
+  aside = each("No rain on this date", "Gauge moved, see notes", "Sum,M,T", "Monthly,total,12")
+  sheet = pasted("date,high,rain\nday,deg,mm\n2026-07-01,,1\n{aside}\n2026-07-02,,2")
+  expect sheet.days == [Weather { rain: 10 }, Weather { rain: 20 }]
+}
+
+test "a header that isn't understood isn't taken for a high, a low and the rain" {
+  expect pasted("date,wind,cloud,snow\n2026-07-01,20,8,0") fails Refusal.unknown_columns
+}
+
 expect pasted("") fails Refusal.unknown_columns
 expect pasted("2026-07-01,3") fails Refusal.unknown_columns
 expect pasted("date,rain\n2026-07-01,M") fails Refusal.no_readings
