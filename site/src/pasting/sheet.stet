@@ -33,16 +33,16 @@ pub data Sheet {
 type Row { line: Int, cells: List<Text>, is_stray: Bool = false }
 
 // If cells are set apart by spaces, a blank one shifts the rest, so `needs_every_cell` is true.
-type Reader {
+type Layout {
   columns: Columns,
   width: Int,
   needs_every_cell: Bool,
   notation: Notation,
   order: DateOrder,
   today: Day,
-  days: Map<Day, Weather> = Map(),
-  problems: List<Problem> = [],
 }
+
+type Reader { layout: Layout, days: Map<Day, Weather> = Map(), problems: List<Problem> = [] }
 
 pub fn read_sheet(text: Str, notation: Notation, today: Day) -> Sheet fails Refusal {
   is_spaced = is_split_by_spaces(text)
@@ -55,10 +55,81 @@ pub fn read_sheet(text: Str, notation: Notation, today: Day) -> Sheet fails Refu
   dates = rows.map(row => if row.is_stray { "" } else { columns.date_in(row.cells) })
   order = date_order(dates) else fail Refusal.unclear_dates
 
-  var reader = Reader { columns, width, needs_every_cell: is_spaced, notation, order, today }
-  for row in rows { reader.add(row) }
-  (first, days) = in_order(reader.days) else fail Refusal.no_readings
-  Sheet { first, days, header, columns, problems: reader.problems }
+  layout = Layout { columns, width, needs_every_cell: is_spaced, notation, order, today }
+  sheet_of(rows, layout, header) else fail Refusal.no_readings
+}
+
+// This is the day that a row speaks for. It's none if the row isn't to be trusted.
+spec fn Layout.day_of(self, row: Row) -> Day? {
+  opaque
+
+  size = row.cells.size
+  if row.is_stray or size > @width or (@needs_every_cell and size != @width) { return none }
+  day = try read_day(@columns.date_in(row.cells), @order)
+  if day <= @today and year_of(day) >= 1700 { day } else { none }
+}
+
+spec fn Layout.reading_of(self, row: Row, column: Int?, quantity: Quantity) -> Int? {
+  cell = read_cell(cell_at(row.cells, column).trim(), quantity, @notation)
+  if cell is :reading(reading) { reading } else { none }
+}
+
+// Whether this is just what the row says. A low above its high discredits both.
+spec fn Layout.says(self, row: Row, weather: Weather) -> Bool {
+  high = @reading_of(row, @columns.high, :temperature)
+  low = @reading_of(row, @columns.low, :temperature)
+  weather.rain == @reading_of(row, @columns.rain, :rain)
+    and if high is some(top) and low is some(bottom) and bottom > top {
+      weather.high is none and weather.low is none
+    } else {
+      weather.high == high and weather.low == low
+    }
+}
+
+// A day has the weather that all of its rows give. With no rows, or two that differ, it has none.
+spec fn Layout.settles(self, rows: [Row], day: Day, weather: Weather) -> Bool {
+  (weather == Weather {} or @agree(rows, day, weather)) and every other: Weather {
+    if @agree(rows, day, other) { other == weather }
+  }
+}
+
+spec fn Layout.agree(self, rows: [Row], day: Day, weather: Weather) -> Bool {
+  (any row in rows { @day_of(row) == day }) and every row in rows {
+    if @day_of(row) == day { @says(row, weather) }
+  }
+}
+
+pub spec fn Sheet.on(self, day: Day) -> Weather { @days.get(day - @first) else Weather {} }
+
+fn sheet_of(rows: [Row], layout: Layout, header: [Text]) -> Sheet? {
+  claim every day: Day {
+    layout.settles(rows, day, if result is some(sheet) { sheet.on(day) } else { Weather {} })
+  }
+
+  var reader = Reader { layout }
+  for at, row in rows {
+    invariant reader.layout == layout
+    invariant every day: Day {
+      reader.days.has(day) == any seen in rows[..at] { layout.day_of(seen) == day }
+    }
+
+    invariant every day, weather in reader.days {
+      every seen in rows[..at] {
+        if layout.day_of(seen) == day { weather == Weather {} or layout.says(seen, weather) }
+      }
+    }
+
+    invariant every day, weather in reader.days {
+      every other: Weather {
+        if layout.agree(rows[..at], day, other) { other == weather }
+      }
+    }
+
+    reader.add(row)
+  }
+
+  (first, days) = try in_order(reader.days)
+  Sheet { first, days, header, columns: layout.columns, problems: reader.problems }
 }
 
 // It goes by most of the lines, since a title may have a comma.
@@ -142,17 +213,32 @@ fn Reader.report(edit self, row: Row, message: Str) {
 }
 
 fn Reader.add(edit self, row: Row) {
+  claim @layout == old @layout
+  claim every other: Day {
+    if @layout.day_of(row) != other { @days.get(other) == (old @days).get(other) }
+  }
+
+  claim if @layout.day_of(row) is some(own) {
+    @days.get(own) is some(kept)
+      and (kept == Weather {}
+        or (@layout.says(row, kept) and ((old @days).get(own) else kept) == kept))
+      and every said: Weather {
+        if @layout.says(row, said) and ((old @days).get(own) else said) == said { kept == said }
+      }
+  }
+
   if row.is_stray {
     return @report(row, "It’s in another table, whose columns may differ.")
   }
 
-  if row.cells.size > @width or (@needs_every_cell and row.cells.size < @width) {
-    return @report(row, "It should have {@width} cells, but has {row.cells.size}.")
+  if row.cells.size > @layout.width
+      or (@layout.needs_every_cell and row.cells.size < @layout.width) {
+    return @report(row, "It should have {@layout.width} cells, but has {row.cells.size}.")
   }
 
-  day = read_day(@columns.date_in(row.cells), @order)
+  day = read_day(@layout.columns.date_in(row.cells), @layout.order)
     else return @report(row, "It has no valid date.")
-  if day > @today { return @report(row, "Its date is in the future.") }
+  if day > @layout.today { return @report(row, "Its date is in the future.") }
   if year_of(day) < earliest_year { return @report(row, "Its date is before {earliest_year}.") }
   weather = @weather_in(row)
   if @days.get(day) is some(earlier) and earlier != weather {
@@ -164,9 +250,11 @@ fn Reader.add(edit self, row: Row) {
 }
 
 fn Reader.weather_in(edit self, row: Row) -> Weather {
-  high = @reading_in(row, @columns.high, :temperature)
-  low = @reading_in(row, @columns.low, :temperature)
-  rain = @reading_in(row, @columns.rain, :rain)
+  claim @layout.says(row, result) and @layout == old @layout and identical(@days, old @days)
+
+  high = @reading_in(row, @layout.columns.high, :temperature)
+  low = @reading_in(row, @layout.columns.low, :temperature)
+  rain = @reading_in(row, @layout.columns.rain, :rain)
   if high is some(top) and low is some(bottom) and top < bottom {
     @report(row, "Its low is above its high.")
     return Weather { rain }
@@ -177,7 +265,7 @@ fn Reader.weather_in(edit self, row: Row) -> Weather {
 
 fn Reader.reading_in(edit self, row: Row, column: Int?, quantity: Quantity) -> Int? {
   cell = cell_at(row.cells, column).trim()
-  match read_cell(cell, quantity, @notation) {
+  match read_cell(cell, quantity, @layout.notation) {
     :reading(reading) => return reading
     :blank => {}
     :unreadable => @report(row, "“{cell.first_bytes(20)}” isn’t a number.")
@@ -189,6 +277,16 @@ fn Reader.reading_in(edit self, row: Row, column: Int?, quantity: Quantity) -> I
 
 // Returns every day from the first that has a reading to the last, with the gaps left empty.
 fn in_order(days: Map<Day, Weather>) -> (Day, List<Weather>)? {
+  claim every day: Day {
+    placed = if result is some((start, list)) {
+      list.get(day - start) else Weather {}
+    } else {
+      Weather {}
+    }
+
+    placed == (days.get(day) else Weather {})
+  }
+
   measured = days.keys().filter(day => days[day] != Weather {})
   (first, last) = (try measured.min(), try measured.max())
   (first, List.filled_by(last - first + 1, offset => days.get(first + offset) else Weather {}))

@@ -1,6 +1,7 @@
 // What's kept in the browser between visits.
 import json { Json }
 import ../pasting/sheet { Sheet }
+import ../rules/calendar { Day }
 import ../rules/series { Reading }
 import ../rules/station { Station, Temperature, Weather }
 import ../rules/units { Units }
@@ -30,4 +31,16 @@ pub fn Pasted.new(name: Str, units: Units, sheet: Sheet) -> Pasted {
 
 pub fn Pasted.station(self) -> Station {
   Station(@name, @units, @first, @days.map(((high, low, rain)) => Weather { high, low, rain }))
+}
+
+// What's kept gives back each of the sheet's readings, under its own day and measure, and no other.
+pub proof fn station_has_the_sheet(name: Str, units: Units, sheet: Sheet, day: Day) {
+  claim if Pasted(name, units, sheet) returns kept {
+    if kept.station() returns station {
+      station.units == units
+        and station.highs.on(day) == sheet.on(day).high
+        and station.lows.on(day) == sheet.on(day).low
+        and station.rain.on(day) == sheet.on(day).rain
+    }
+  }
 }
