@@ -48,11 +48,17 @@ pub fn read_sheet(text: Str, notation: Notation, today: Day) -> Sheet fails Refu
   is_spaced = is_split_by_spaces(text)
   var rows = if is_spaced { spaced_rows(text) } else { csv_rows(text) }
   header = take_header(edit rows)
-  width = if header.is_empty() { rows.first()?.cells.size else 0 } else { header.size }
-  if header.is_empty() and (width != 4 or is_heading(rows, 0)) { fail Refusal.unknown_columns }
+  width = if header.is_empty() { 4 } else { header.size }
+  if header.is_empty() and not needs_no_header(rows) { fail Refusal.unknown_columns }
   columns = from_header(header) else without_header
   mark_strays(edit rows, header, columns)
-  dates = rows.map(row => if row.is_stray { "" } else { columns.date_in(row.cells) })
+
+  // A row that won't be used has no say in the order of day and month.
+  var dates = List<Text>()
+  for row in rows {
+    if not row.is_stray and row.fits(width, is_spaced) { dates.push(columns.date_in(row.cells)) }
+  }
+
   order = date_order(dates) else fail Refusal.unclear_dates
 
   layout = Layout { columns, width, needs_every_cell: is_spaced, notation, order, today }
@@ -172,6 +178,13 @@ fn take_header(edit rows: List<Row>) -> List<Text> {
   header.cells
 }
 
+// It opens with a date, and at least half of its lines have a cell for each of the three readings.
+fn needs_no_header(rows: [Row]) -> Bool {
+  opening = rows.first() else return false
+  looks_like_date(cell_at(opening.cells, 0))
+    and 2 * rows.count(row => row.cells.size == 4) >= rows.size
+}
+
 // Marks the rows from each different heading to the next copy of the header.
 fn mark_strays(edit rows: [Row], header: [Text], columns: Columns) {
   var is_stray = false, is_just_below_header = true
@@ -208,6 +221,10 @@ fn is_heading(rows: [Row], at: Int) -> Bool {
     and not cells.any(cell => looks_like_date(cell))
 }
 
+fn Row.fits(self, width: Int, needs_every_cell: Bool) -> Bool {
+  if needs_every_cell { @cells.size == width } else { @cells.size <= width }
+}
+
 fn Reader.report(edit self, row: Row, message: Str) {
   @problems.push(Problem { line: row.line, message })
 }
@@ -231,8 +248,7 @@ fn Reader.add(edit self, row: Row) {
     return @report(row, "It’s in another table, whose columns may differ.")
   }
 
-  if row.cells.size > @layout.width
-      or (@layout.needs_every_cell and row.cells.size < @layout.width) {
+  if not row.fits(@layout.width, @layout.needs_every_cell) {
     return @report(row, "It should have {@layout.width} cells, but has {row.cells.size}.")
   }
 

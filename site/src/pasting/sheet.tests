@@ -53,6 +53,14 @@ test "a blank in a table of spaces doesn't shift the rain into the low" {
   expect sheet.days.size == 1 and sheet.problems.size == 1
 }
 
+test "a table with no header isn't judged by the width of its first line" {
+  expect pasted("2026-07-01 20 10\n2026-07-02 20 10 3").days
+    == [Weather { high: 200, low: 100, rain: 30 }]
+  expect pasted(
+    "2026-07-01 20 15 10\n2026-07-02 20 15 10 3\n2026-07-03 20 15 10 3"
+  ) fails Refusal.unknown_columns
+}
+
 test "two tables that are pasted together are both read" {
   sheet = pasted("date,rain\n2026-06-30,1\ndate,rain\n2026-07-01,2")
   expect sheet.days == [Weather { rain: 10 }, Weather { rain: 20 }]
@@ -77,6 +85,12 @@ test "another table's dates don't settle the order of these" {
   expect pasted("date,rain\n4/7/2026,3\ndate,snow\n7/14/2026,0") fails Refusal.unclear_dates
 }
 
+test "a line whose cells have shifted has no say in the order of day and month" {
+  expect pasted("date high rain\n4/7/2026 20 3\n7/14/2026 20") fails Refusal.unclear_dates
+  expect pasted("month rain day year low\n12 7 17 1900 M\n12 26 1900 4").days
+    == [Weather { rain: 70 }]
+}
+
 test "readings above the header aren't dropped in silence" {
   sheet = pasted("Ames\n2026-06-30,20,10,3\ndate,rain,low,high\n2026-07-01,3,10,20")
   expect sheet.days == [Weather { high: 200, low: 100, rain: 30 }]
@@ -97,7 +111,7 @@ test "a header that isn't understood isn't taken for a high, a low and the rain"
 expect pasted("") fails Refusal.unknown_columns
 expect pasted("2026-07-01,3") fails Refusal.unknown_columns
 expect pasted("date,rain\n2026-07-01,M") fails Refusal.no_readings
-expect pasted("2026-07-01 20,5 10,5 0,3") fails Refusal.no_readings
+expect pasted("2026-07-01 20,5 10,5 0,3") fails Refusal.unknown_columns
 expect pasted("4/7/2026,20,10,0") fails Refusal.unclear_dates
 expect pasted("date,rain\n\"2026-07-01,3") fails Refusal.broken_quotes
 

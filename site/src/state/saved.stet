@@ -44,3 +44,7 @@ pub proof fn station_has_the_sheet(name: Str, units: Units, sheet: Sheet, day: D
     }
   }
 }
+
+pub proof fn what_is_saved_is_loaded(kept: Pasted) {
+  claim json.try_decode<Pasted>(json.encode(kept)) == kept
+}

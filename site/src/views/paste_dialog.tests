@@ -1,4 +1,6 @@
 import test_tabs { css, open_tab, role }
+import ../rules/examples { dates }
+import ./drawings { x_of }
 import ./millbrook { paste }
 
 with test_tabs
@@ -47,4 +49,44 @@ test "a long paste joins the header that was typed, and stays out of the box" {
   expect tab.is_visible("8,001 lines are loaded.") and tab.is_enabled("Use these readings")
   tab.click("Clear")
   expect tab.value("Readings") == ""
+}
+
+test "after a reload, each reading is under its own date, and each doubtful one is missing" {
+  tab = open_tab("/")
+  paste(tab, """
+    PRCP,TMIN,DATE,SNOW,TMAX
+    0.25,61,2025-06-10,9,85
+    T,-3.5,2025-06-01,9,0
+    M,60,2025-06-02,9,-9999
+    lots,59,2025-06-03,9,850
+    1.04,90,2025-06-04,9,70
+    0,58,2025-06-05,9,80
+    0.5,58,2025-06-05,9,80
+    SNOW,TMIN,DATE,PRCP,TMAX
+    0,57,2025-06-07,2,81
+    """)
+  tab.type("Written in", "°F and inches")
+  tab.click("Use these readings")
+  tab.reload()
+
+  var seen = List<Text>()
+  for date in ["01", "02", "03", "04", "05", "06", "07", "10"] {
+    tab.point_at(
+      css(".chart"),
+      x_of(tab, dates("2025-03-07", "2025-09-04"), "2025-06-{date}"),
+      100.0,
+    )
+    seen.push(tab.texts(css(".readout strong, .readout dd:not(.muted)")).join(", "))
+  }
+
+  expect seen == [
+    "1 Jun 2025, 0.0 °F, −3.5 °F, 0.00 in",
+    "2 Jun 2025, missing, 60.0 °F, missing",
+    "3 Jun 2025, missing, 59.0 °F, missing",
+    "4 Jun 2025, missing, missing, 1.04 in",
+    "5 Jun 2025, missing, missing, missing",
+    "6 Jun 2025, missing, missing, missing",
+    "7 Jun 2025, missing, missing, missing",
+    "10 Jun 2025, 85.0 °F, 61.0 °F, 0.25 in",
+  ]
 }

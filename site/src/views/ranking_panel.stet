@@ -1,7 +1,7 @@
 // The selected dates in every other year: a chart, the years that are left out, and a table.
 import fields
 import extra/data_table { column }
-import ../rules/ranking { Ranked, Tolerance, most_missing }
+import ../rules/ranking { Ranked, Tolerance, most_missing, runs_like }
 import ../state/inquiry
 import ../state/source
 import ../state/timeline
@@ -98,7 +98,7 @@ view LeftOut() {
     }
   </div>
   <p class="muted rule">
-    {rule_sentence()} if inquiry.ranking.left_out.is_empty() { " No year is." }
+    {rule_sentence()} if inquiry.ranking.left_out.is_empty() { " No year is left out." }
   </p>
   <ul class="left-out" aria-label="Years left out">
     for year in inquiry.ranking.left_out key year.run.year {
@@ -115,6 +115,19 @@ fn rule_sentence() -> Text {
   }
 
   allowed = most_missing(inquiry.measure, inquiry.tolerance, inquiry.selection)
-  if allowed == 0 { return "A year is left out if any day is missing." }
-  "A year is left out if it lacks more than {allowed} of these {days_text(inquiry.selection.days())}."
+  rule = if allowed == 0 {
+    "A year is left out if any day is missing."
+  } else {
+    "A year is left out if it lacks more than {allowed} of these {days_text(inquiry.selection.days())}."
+  }
+
+  // A leap day more or less can change the allowance.
+  for run in runs_like(inquiry.selection, source.station.span) {
+    other = most_missing(inquiry.measure, inquiry.tolerance, run.span)
+    if other != allowed {
+      return "{rule} When these dates have {days_text(run.span.days())}, it may lack {if other == 0 { "none" } else { "{other}" }}."
+    }
+  }
+
+  rule
 }

@@ -39,3 +39,13 @@ test "a dry run of dates is listed driest first, and a year in the table can be 
   tab.click(css(".ranking button", text: "2021"))
   expect tab.texts(css(".headline")) == ["1–10 Jun 2021 was the wettest of 4 years"]
 }
+
+test "the allowance is told for the years in which a leap day changes it" {
+  tab = open_millbrook()
+  tab.type("From", "2024-02-20")
+  tab.type("To", "2024-02-29")
+  expect tab.has_text(css("p.rule"), "more than 1 of these 10 days. When these dates have 9 days, it may lack none.")
+  tab.type("From", "2023-02-21")
+  tab.type("To", "2023-03-01")
+  expect tab.has_text(css("p.rule"), "if any day is missing. When these dates have 10 days, it may lack 1.")
+}

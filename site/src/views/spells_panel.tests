@@ -1,6 +1,6 @@
 import test_tabs { css, open_tab }
 import ./drawings { boxes_at, x_of }
-import ./millbrook { first_view, open_millbrook }
+import ./millbrook { first_view, open_millbrook, paste }
 
 with test_tabs
 
@@ -52,4 +52,15 @@ test "a threshold in Celsius isn't kept for Fahrenheit" {
   tab.type("Lowest hot high", "31")
   tab.click("°F")
   expect (tab.value("Lowest hot high").to_int() else 0) > 75
+}
+
+test "a day is dry just under 1 mm or 0.04 in, and wet at that" {
+  (notation, dry, wet) = each(("°C and millimeters", "0.9", "1"), ("°F and inches", "0.03", "0.04"))
+  var text = "date,rain\n2026-07-01,{wet}\n2026-07-09,{wet}"
+  for day in 2..=8 { text.add("\n2026-07-0{day},{dry}") }
+  tab = open_tab("/")
+  paste(tab, text)
+  tab.type("Written in", notation)
+  tab.click("Use these readings")
+  expect tab.texts(css(".dry .spell-story strong")) == ["7 dry days in a row, 2–8 Jul 2026"]
 }

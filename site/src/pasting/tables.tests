@@ -1,0 +1,213 @@
+// Draws some weather, writes it as a table in one of many styles, and spoils parts of it. The
+// answer is known from the drawing, with no help from the code that reads tables.
+import json
+import random
+import ../rules/calendar { Day, date_of }
+import ../rules/examples { day }
+import ../rules/station { Weather }
+import ../state/saved { Pasted }
+import ./cells { Notation }
+import ./sheet { read_sheet }
+
+type DateStyle = dashed | packed | timed | day_first | month_first | split
+type Field = date | year | month | day | high | low | rain | decoy
+
+// Each header has a name for the high, the low, the rain, and a column that's none of them.
+const headers: List<List<Text>> = [
+  ["high", "low", "rain", "snow"],
+  ["TMAX", "TMIN", "PRCP", "TMAX_ATTRIBUTES"],
+  ["TX", "TN", "RR", "Q_RR"],
+  ["Max Temp (°)", "Min Temp (°)", "Total Precip", "Total Snow"],
+  ["temperature_2m_max", "temperature_2m_min", "precipitation_sum", "precipitation_hours"],
+  ["Maximum", "Minimum", "Rainfall", "Sunshine (min)"],
+  ["Max", "Min", "Rain", "Max rain rate"],
+]
+
+const missing_marks: List<Text> = [
+  "", "M", "NA", "n/a", "NaN", "null", "-", "*", "-9999", "-99.9", "9999.9",
+]
+
+const doubtful_marks: List<Text> = ["lots", "1O", "?", "77777", "-7777"]
+
+// `names` is empty if there's no header.
+data Style {
+  notation: Notation,
+  separator: Text,
+  dates: DateStyle,
+  fields: List<Field>,
+  names: List<Text>,
+}
+
+// `days` is what should be read, and `bad_lines` are those that should be reported.
+pub data Table { text: Text, first: Day, days: List<Weather>, bad_lines: List<Int> }
+
+data Line { text: Text, is_bad: Bool = false }
+
+fn draw_style(edit rng: random.Rng, notation: Notation) -> Style {
+  separator = [",", ", ", ";", "\t", "|", "  "][rng.below(6)]
+  dates = DateStyle.all[rng.below(6)]
+  if dates != :split and rng.chance(0.2) {
+    return Style { notation, separator, dates, fields: [:date, :high, :low, :rain], names: [] }
+  }
+
+  var fields: List<Field> = [:high, :low, :rain, :decoy]
+  rng.shuffle(edit fields)
+  if rng.chance(0.3) { fields.pop() }
+  if dates == :split { fields.extend([:year, :month, :day]) } else { fields.push(:date) }
+  rng.shuffle(edit fields)
+  names = headers[rng.below(headers.size)].map(
+    name => name.replace(" ", if separator == "  " { "_" } else { " " })
+  )
+  Style { notation, separator, dates, fields, names }
+}
+
+fn Style.header(self) -> Text {
+  @fields
+    .map(field => if Int(field) < 4 { "{field.name}" } else { "{@names[Int(field) - 4]}" })
+    .join(@separator)
+}
+
+fn Style.date(self, number: Day) -> Text {
+  date = date_of(number)
+  match @dates {
+    :dashed | :split => "{date}"
+    :packed => "{date}".replace("-", "")
+    :timed => "{date}T09:00"
+    :day_first => "{date.day.zero_pad(2)}.{date.month.zero_pad(2)}.{date.year}"
+    :month_first => "{date.month}/{date.day}/{date.year}"
+  }
+}
+
+fn Style.number(self, field: Field, reading: Int) -> Text {
+  if @notation == :tenths { return "{reading}" }
+  places = if @notation == :us and field == :rain { 2 } else { 1 }
+  (F64(reading) / F64(10.pow(places))).to_fixed(places)
+    .replace(".", if @separator == ";" { "," } else { "." })
+}
+
+// `cells` are the high, the low and the rain.
+fn Style.line(self, number: Day, cells: [Text]) -> Text {
+  date = date_of(number)
+  by_field: List<Text> = [
+    @date(number),
+    "{date.year}",
+    "{date.month}",
+    "{date.day}",
+    cells[0],
+    cells[1],
+    cells[2],
+    "7",
+  ]
+  @fields.map(field => copy by_field[Int(field)]).join(@separator)
+}
+
+// Adds a day's line, and returns what a reader should make of it.
+fn write_day(
+  edit lines: List<Line>,
+  edit rng: random.Rng,
+  style: Style,
+  number: Day,
+  risk: F64,
+) -> Weather {
+  if rng.chance(risk) { return Weather {} }
+  low = rng.below(700) - 400
+  high = if rng.chance(risk) { low - 1 } else { low + rng.below(3) * rng.below(100) }
+  var readings: List<Int?> = [high, low, rng.below(2) * rng.below(900)]
+  var cells = List<Text>(), is_bad = false
+  for at, field in [Field.high, :low, :rain] {
+    cells.push(style.number(field, readings[at] else 0))
+    if not style.fields.has(field) {
+      readings[at] = none
+    } else if rng.chance(risk) {
+      (cells[at], readings[at]) = (missing_marks[rng.below(missing_marks.size)], none)
+    } else if rng.chance(risk) {
+      (cells[at], readings[at]) = (doubtful_marks[rng.below(doubtful_marks.size)], none)
+      is_bad = true
+    }
+  }
+
+  var weather = Weather { high: readings[0], low: readings[1], rain: readings[2] }
+  if style.separator == "  " and cells.has("") {
+    (weather, is_bad) = (Weather {}, true)
+  } else if high < low and weather.high is not none and weather.low is not none {
+    (weather, is_bad) = (Weather { rain: weather.rain }, true)
+  }
+
+  line = Line { text: style.line(number, cells), is_bad }
+  if rng.chance(risk) { lines.push(line) }
+  lines.push(line)
+  weather
+}
+
+// It runs from a 13th, which settles the order of day and month. Its two ends are never spoiled.
+pub fn draw_table(seed: Int, notation: Notation, size: Int) -> Table {
+  var rng = random.new(seed), lines = List<Line>(), days = List<Weather>()
+  style = draw_style(edit rng, notation)
+  first =
+    day("{[1700, 1900, 1969, 2000, 2024][rng.below(5)]}-{["02", "07", "12"][rng.below(3)]}-13")
+  for at in 0..size {
+    risk = if at == 0 or at == size - 1 { 0.0 } else { 0.1 }
+    days.push(write_day(edit lines, edit rng, style, first + at, risk))
+  }
+
+  rng.shuffle(edit lines)
+  if not style.names.is_empty() { lines.insert(0, Line { text: style.header() }) }
+  if not style.names.is_empty() and style.separator != "|" and rng.chance(0.3) {
+    lines.insert(0, Line { text: "Ames" })
+  }
+
+  Table {
+    text: lines.map(line => copy line.text).join(if rng.chance(0.5) { "\n" } else { "\r\n" }),
+    first,
+    days,
+    bad_lines: List.filled_by(lines.size, at => at + 1).filter(number => lines[number - 1].is_bad),
+  }
+}
+
+test "any table is read, saved and loaded with each reading in its own place" (
+  seed: Int,
+  notation: Notation,
+) {
+  drawn = draw_table(seed, notation, 1 + seed.floor_mod(40))
+  sheet = read_sheet(drawn.text, notation, day("2027-01-08"))
+  expect sheet.first == drawn.first and sheet.days == drawn.days
+  expect Set.of(sheet.problems.map(problem => problem.line)) == Set.of(drawn.bad_lines)
+
+  station = json.decode<Pasted>(json.encode(Pasted("Ames", notation.units, sheet))).station()
+  expect (station.units == :us) == (notation == :us)
+  for at in -1..=drawn.days.size {
+    number = drawn.first + at
+    loaded = Weather {
+      high: station.highs.on(number),
+      low: station.lows.on(number),
+      rain: station.rain.on(number),
+    }
+
+    expect loaded == (drawn.days.get(at) else Weather {})
+  }
+}
+
+type Entry = dry | wet | blank | unreadable
+
+test "a date that's given several times is kept only if every line agrees" (
+  entries: List<(Bool, Entry)>,
+) {
+  var text = "date,rain\n1970-01-01,1\n1970-01-04,1"
+  for (is_third, entry) in entries {
+    text.add("\n1970-01-0{if is_third { 3 } else { 2 }},{["0", "5", "", "lots"][Int(entry)]}")
+  }
+
+  sheet = read_sheet(text, :metric, day("2027-01-08"))
+  for at, wanted in [false, true] {
+    given = Set.of(entries.filter(it => it.0 == wanted).map(it => it.1))
+    expected: Int? = if given == Set.of([Entry.dry]) {
+      0
+    } else if given == Set.of([Entry.wet]) {
+      50
+    } else {
+      none
+    }
+
+    expect sheet.days[1 + at].rain == expected
+  }
+}
