@@ -191,7 +191,8 @@ fn mark_strays(edit rows: [Row], header: [Text], columns: Columns) {
   for at in 0..rows.size {
     if rows[at].is_stray { continue }
     cells = rows[at].cells
-    if looks_like_date(columns.date_in(cells)) {
+    date = columns.date_in(cells)
+    if has_digit_at_each_end(date) or looks_like_date(date) {
       is_just_below_header = false
     } else if from_header(cells) is some(named) {
       is_stray = named != columns or (not header.is_empty() and names(cells) != names(header))
@@ -203,6 +204,11 @@ fn mark_strays(edit rows: [Row], header: [Text], columns: Columns) {
 
     rows[at].is_stray = is_stray
   }
+}
+
+// This spares most rows from having their dates parsed once more.
+fn has_digit_at_each_end(cell: Str) -> Bool {
+  not cell.is_empty() and cell[0].is_digit() and cell[cell.size - 1].is_digit()
 }
 
 // A second file may begin with a byte-order mark.

@@ -67,6 +67,20 @@ pub fn find_spells(series: Series, threshold: Threshold) -> List<Span> {
 
   var spells = List<Span>()
   for day in series.first..series.first + series.readings.size {
+    invariant every spell in spells {
+      spell.last < day and not qualifies(series, threshold, spell.first - 1)
+    }
+
+    invariant every spell in spells {
+      spell.last == day - 1 or not qualifies(series, threshold, spell.last + 1)
+    }
+
+    invariant every spell in spells {
+      every seen in spell.first..=spell.last { qualifies(series, threshold, seen) }
+    }
+
+    invariant qualifies(series, threshold, day - 1) == (spells.last()?.last == day - 1)
+
     if not threshold.is_met_by(series.on(day)) { continue }
     if spells.last() is some(latest) and latest.last == day - 1 {
       spells[spells.size - 1].last = day

@@ -44,8 +44,14 @@ test "the allowance is told for the years in which a leap day changes it" {
   tab = open_millbrook()
   tab.type("From", "2024-02-20")
   tab.type("To", "2024-02-29")
-  expect tab.has_text(css("p.rule"), "more than 1 of these 10 days. When these dates have 9 days, it may lack none.")
+  expect tab.has_text(
+    css("p.rule"),
+    "more than 1 of these 10 days. When these dates have 9 days, it may lack none.",
+  )
   tab.type("From", "2023-02-21")
   tab.type("To", "2023-03-01")
-  expect tab.has_text(css("p.rule"), "if any day is missing. When these dates have 10 days, it may lack 1.")
+  expect tab.has_text(
+    css("p.rule"),
+    "if any day is missing. When these dates have 10 days, it may lack 1.",
+  )
 }
