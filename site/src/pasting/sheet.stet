@@ -114,7 +114,6 @@ fn sheet_of(rows: [Row], layout: Layout, header: [Text]) -> Sheet? {
 
   var reader = Reader { layout }
   for at, row in rows {
-    invariant reader.layout == layout
     invariant every day: Day {
       reader.days.has(day) == any seen in rows[..at] { layout.day_of(seen) == day }
     }

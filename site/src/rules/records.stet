@@ -198,7 +198,6 @@ pub fn records_during(station: Station, span: Span) -> List<Record> {
   first_year = station.first_year()
   var records = List<Record>()
   for day in span.first..span.last + 1 {
-    invariant every record in records { record.day < day }
     invariant every seen in span.first..day {
       every kind: Kind {
         if is_record(station, kind, seen) { records.any(it => it.day == seen and it.kind == kind) }
@@ -206,17 +205,9 @@ pub fn records_during(station: Station, span: Span) -> List<Record> {
     }
 
     date = date_of(day)
-    spec before = records
     for at, kind in Kind.all {
-      invariant every record in before { records.has(record) }
       invariant every record in records {
         record.day < day or (record.day == day and Int(record.kind) < at)
-      }
-
-      invariant every seen: Kind {
-        if Int(seen) < at and is_record(station, seen, day) {
-          records.any(it => it.day == day and it.kind == seen)
-        }
       }
 
       proof day_is_judged_truly(station, kind, day)

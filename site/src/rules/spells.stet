@@ -75,10 +75,12 @@ pub fn find_spells(series: Series, threshold: Threshold) -> List<Span> {
       spell.last == day - 1 or not qualifies(series, threshold, spell.last + 1)
     }
 
+    // A spell has only days that qualify.
     invariant every spell in spells {
       every seen in spell.first..=spell.last { qualifies(series, threshold, seen) }
     }
 
+    // The latest spell is still open just if yesterday qualified.
     invariant qualifies(series, threshold, day - 1) == (spells.last()?.last == day - 1)
 
     if not threshold.is_met_by(series.on(day)) { continue }
