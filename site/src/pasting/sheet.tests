@@ -53,6 +53,12 @@ test "a blank in a table of spaces doesn't shift the rain into the low" {
   expect sheet.days.size == 1 and sheet.problems.size == 1
 }
 
+test "a line that has lost a cell doesn't pass its snow off as a dry day" {
+  sheet = pasted("date,high,low,rain,snow\n2026-07-01,20,10,5,0\n2026-07-02,20,12,0")
+  expect sheet.days == [Weather { high: 200, low: 100, rain: 50 }]
+  expect sheet.problems == [Problem { line: 3, message: "It should have 5 cells, but has 4." }]
+}
+
 test "a table with no header isn't judged by the width of its first line" {
   expect pasted("2026-07-01 20 10\n2026-07-02 20 10 3").days
     == [Weather { high: 200, low: 100, rain: 30 }]
