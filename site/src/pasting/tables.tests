@@ -39,7 +39,7 @@ data Style {
 }
 
 // `days` is what should be read, and `bad_lines` are those that should be reported.
-pub data Table { text: Text, first: Day, days: List<Weather>, bad_lines: List<Int> }
+data Table { style: Style, text: Text, first: Day, days: List<Weather>, bad_lines: List<Int> }
 
 data Line { text: Text, is_bad: Bool = false }
 
@@ -140,7 +140,7 @@ fn write_day(
 }
 
 // It runs from a 13th, which settles the order of day and month. Its two ends are never spoiled.
-pub fn draw_table(seed: Int, notation: Notation, size: Int) -> Table {
+fn draw_table(seed: Int, notation: Notation, size: Int) -> Table {
   var rng = random.new(seed), lines = List<Line>(), days = List<Weather>()
   style = draw_style(edit rng, notation)
   first =
@@ -157,6 +157,7 @@ pub fn draw_table(seed: Int, notation: Notation, size: Int) -> Table {
   }
 
   Table {
+    style,
     text: lines.map(line => copy line.text).join(if rng.chance(0.5) { "\n" } else { "\r\n" }),
     first,
     days,
@@ -185,6 +186,35 @@ test "any table is read, saved and loaded with each reading in its own place" (
 
     expect loaded == (drawn.days.get(at) else Weather {})
   }
+}
+
+// Damage may cost readings if the reader is told, but it may never change one or add one.
+fn expect_no_false_reading(drawn: Table, damaged: Str) {
+  sheet = read_sheet(damaged, drawn.style.notation, day("2027-01-08"))
+  for at, found in sheet.days {
+    expect found == Weather {} or found == drawn.days.get(sheet.first + at - drawn.first)
+  }
+
+  expect sheet.days == drawn.days or sheet.problems.any(it => not drawn.bad_lines.has(it.line))
+}
+
+// Returns the place of one of the table's last good lines, counting from 0.
+fn Table.good_line(self, edit rng: random.Rng) -> Int {
+  places = List.filled_by(@text.lines().size, at => at).filter(at => not @bad_lines.has(at + 1))
+  places[places.size - 1 - rng.below(places.size / 2)]
+}
+
+test "whichever cell a line loses, no reading moves to another column" (
+  seed: Int,
+  notation: Notation,
+) {
+  drawn = draw_table(seed, notation, 30)
+  var rng = random.new(seed), lines: List<Text> = drawn.text.lines().map(line => "{line}")
+  at = drawn.good_line(edit rng)
+  var cells = lines[at].split_text(drawn.style.separator).list().map(cell => "{cell}")
+  _ = cells.remove(rng.below(cells.size))
+  lines[at] = cells.join(drawn.style.separator)
+  expect_no_false_reading(drawn, lines.join("\n"))
 }
 
 type Entry = dry | wet | blank | unreadable
