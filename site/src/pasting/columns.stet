@@ -76,6 +76,16 @@ pub fn cell_at(row: [Text], column: Int?) -> Str {
   if column is some(at) and at < row.size { row[at] } else { "" }
 }
 
+// Returns how many cells a row needs, to reach all of these columns.
+pub fn Columns.width(self) -> Int {
+  last_of_date = match @date {
+    :whole(at) => at
+    :split(year, month, day) => max(year, max(month, day))
+  }
+
+  1 + max(last_of_date, [@high, @low, @rain].filter_map(column => column).max() else 0)
+}
+
 pub fn Columns.date_in(self, row: [Text]) -> Text {
   match @date {
     :whole(at) => cell_at(row, at)

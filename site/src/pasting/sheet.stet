@@ -14,7 +14,7 @@ const most_lines_before_header = 60
 pub table Refusal | message: Str {
   unknown_columns | "The columns aren’t clear. Put a line such as “date, high, low, rain” at the top."
   unclear_dates   | "These dates could be day-first or month-first. Write them as 2026-07-04."
-  no_readings     | "No line has a reading and a past date such as 2026-07-04."
+  no_readings     | "No line has a reading, a past date such as 2026-07-04, and a cell for each column."
   broken_quotes   | "This isn’t a table that can be read. Look for a quotation mark that’s never closed."
 }
 
@@ -32,11 +32,11 @@ pub data Sheet {
 // A stray row belongs to another table, so nobody knows what its columns hold.
 type Row { line: Int, cells: List<Text>, is_stray: Bool = false }
 
-// If cells are set apart by spaces, a blank one shifts the rest, so `needs_every_cell` is true.
+// A row has from `fewest_cells` to `width` cells, or else they may have shifted.
 type Layout {
   columns: Columns,
   width: Int,
-  needs_every_cell: Bool,
+  fewest_cells: Int,
   notation: Notation,
   order: DateOrder,
   today: Day,
@@ -53,15 +53,18 @@ pub fn read_sheet(text: Str, notation: Notation, today: Day) -> Sheet fails Refu
   columns = from_header(header) else without_header
   mark_strays(edit rows, header, columns)
 
+  // If cells are set apart by spaces, any blank one shifts the rest.
+  fewest_cells = if is_spaced { width } else { usual_width(rows).clamp(columns.width(), width) }
+
   // A row that won't be used has no say in the order of day and month.
   var dates = List<Text>()
   for row in rows {
-    if not row.is_stray and row.fits(width, is_spaced) { dates.push(columns.date_in(row.cells)) }
+    if not row.is_stray and row.fits(fewest_cells, width) { dates.push(columns.date_in(row.cells)) }
   }
 
   order = date_order(dates) else fail Refusal.unclear_dates
 
-  layout = Layout { columns, width, needs_every_cell: is_spaced, notation, order, today }
+  layout = Layout { columns, width, fewest_cells, notation, order, today }
   sheet_of(rows, layout, header) else fail Refusal.no_readings
 }
 
@@ -70,7 +73,7 @@ spec fn Layout.day_of(self, row: Row) -> Day? {
   opaque
 
   size = row.cells.size
-  if row.is_stray or size > @width or (@needs_every_cell and size != @width) { return none }
+  if row.is_stray or size > @width or size < @fewest_cells { return none }
   day = try read_day(@columns.date_in(row.cells), @order)
   if day <= @today and year_of(day) >= 1700 { day } else { none }
 }
@@ -226,9 +229,13 @@ fn is_heading(rows: [Row], at: Int) -> Bool {
     and not cells.any(cell => looks_like_date(cell))
 }
 
-fn Row.fits(self, width: Int, needs_every_cell: Bool) -> Bool {
-  if needs_every_cell { @cells.size == width } else { @cells.size <= width }
+// Most of a table's rows may leave off a last column, such as its notes.
+fn usual_width(rows: [Row]) -> Int {
+  widths = rows.filter_map(row => if row.is_stray { none } else { some(row.cells.size) }).sorted()
+  widths.get(widths.size / 2) else 0
 }
+
+fn Row.fits(self, fewest_cells: Int, width: Int) -> Bool { fewest_cells <= @cells.size <= width }
 
 fn Reader.report(edit self, row: Row, message: Str) {
   @problems.push(Problem { line: row.line, message })
@@ -253,7 +260,7 @@ fn Reader.add(edit self, row: Row) {
     return @report(row, "It’s in another table, whose columns may differ.")
   }
 
-  if not row.fits(@layout.width, @layout.needs_every_cell) {
+  if not row.fits(@layout.fewest_cells, @layout.width) {
     return @report(row, "It should have {@layout.width} cells, but has {row.cells.size}.")
   }
 

@@ -59,6 +59,12 @@ test "a line that has lost a cell doesn't pass its snow off as a dry day" {
   expect sheet.problems == [Problem { line: 3, message: "It should have 5 cells, but has 4." }]
 }
 
+test "most lines may leave off their notes, but not a reading" {
+  expect pasted("date,rain,notes\n2026-07-01,1\n2026-07-02,2,hail\n2026-07-03,3").days
+    == [Weather { rain: 10 }, Weather { rain: 20 }, Weather { rain: 30 }]
+  expect pasted("date,high,low,rain\n2026-07-01,20,3") fails Refusal.no_readings
+}
+
 test "a table with no header isn't judged by the width of its first line" {
   expect pasted("2026-07-01 20 10\n2026-07-02 20 10 3").days
     == [Weather { high: 200, low: 100, rain: 30 }]
