@@ -93,6 +93,12 @@ test "a table with another header isn't read under the first one's columns" {
   expect sheet.problems.map(problem => problem.line) == [3, 4, 5]
 }
 
+test "a table of snow isn't read as rain because its heading is ruled off, or oddly written" {
+  heading = each("date,wind,snow\n-----", "date,wind,snow,", ",,snow", "Fecha,T,Nieve")
+  expect pasted("date,high,rain\n2026-07-01,20,3\n{heading}\n2026-07-02,15,0").days
+    == [Weather { high: 200, rain: 30 }]
+}
+
 test "another table's dates don't settle the order of these" {
   expect pasted("date,rain\n4/7/2026,3\ndate,snow\n7/14/2026,0") fails Refusal.unclear_dates
 }
