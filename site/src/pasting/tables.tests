@@ -217,6 +217,28 @@ test "whichever cell a line loses, no reading moves to another column" (
   expect_no_false_reading(drawn, lines.join("\n"))
 }
 
+test "however a second table is headed, none of its lines is read as the first's" (
+  seed: Int,
+  notation: Notation,
+) {
+  drawn = draw_table(seed, notation, 30)
+  var rng = random.new(seed), text = "{drawn.text}\n"
+  (style, dated) = (drawn.style, ["Date", "Fecha"][rng.below(2)])
+  heading = style.fields.map(field => {
+    "{[dated, "Year", "Month", "Day", "Wind", "T", "Snow depth", "Cloud"][Int(field)]}"
+  })
+
+  text.add(["", "\n", "Snowfall\n"][rng.below(3)])
+  text.add(heading.join(style.separator))
+  if rng.chance(0.3) { text.add(style.separator) }
+  text.add(["", "\n-----", "\nAmes", "\n{style.date(drawn.first + 30)}"][rng.below(4)])
+  for at in 31..35 {
+    text.add("\n{style.line(drawn.first + at, ["9", "4", "0"])}")
+  }
+
+  expect_no_false_reading(drawn, text)
+}
+
 type Entry = dry | wet | blank | unreadable
 
 test "a date that's given several times is kept only if every line agrees" (
