@@ -1,4 +1,5 @@
 // Works out which of a table's columns hold what, from the names that weather services give them.
+import ../rules/units { Quantity }
 
 pub type DateColumns = whole(Int) | split(year: Int, month: Int, day: Int)
 
@@ -76,6 +77,13 @@ pub fn cell_at(row: [Text], column: Int?) -> Str {
   if column is some(at) and at < row.size { row[at] } else { "" }
 }
 
+// Returns each column that has readings, and what they measure.
+pub fn Columns.readings(self) -> List<(Int, Quantity)> {
+  [(@high, Quantity.temperature), (@low, Quantity.temperature), (@rain, Quantity.rain)].filter_map(
+    ((column, quantity)) => column.map(at => (at, quantity))
+  )
+}
+
 // Returns how many cells a row needs, to reach all of these columns.
 pub fn Columns.width(self) -> Int {
   last_of_date = match @date {
@@ -83,7 +91,7 @@ pub fn Columns.width(self) -> Int {
     :split(year, month, day) => max(year, max(month, day))
   }
 
-  1 + max(last_of_date, [@high, @low, @rain].filter_map(column => column).max() else 0)
+  1 + max(last_of_date, @readings().map(((at, _)) => at).max() else 0)
 }
 
 pub fn Columns.date_in(self, row: [Text]) -> Text {

@@ -199,7 +199,7 @@ fn mark_strays(edit rows: [Row], header: [Text], columns: Columns) {
     } else if from_header(cells) is some(named) {
       is_stray = named != columns or (not header.is_empty() and names(cells) != names(header))
       is_just_below_header = true
-    } else if not is_just_below_header and is_heading(rows, at) {
+    } else if not is_just_below_header and is_heading(cells, columns) {
       // Just below a header, it would only have given the units.
       is_stray = true
     }
@@ -218,14 +218,17 @@ fn names(header: [Text]) -> List<Text> {
   header.map(name => name.replace("\u{feff}", "").trim().lower_ascii())
 }
 
-// A heading is as wide as the next row, and either names a date or has words and no figures.
-fn is_heading(rows: [Row], at: Int) -> Bool {
-  cells = rows[at].cells
-  if rows.get(at + 1)?.cells.size != cells.size { return false }
+// A heading is wide enough for its rows to be misread, and either names a date or has words and no
+// figures.
+fn is_heading(cells: [Text], columns: Columns) -> Bool {
+  if cells.size < columns.width() { return false }
   if date_columns(cells) is not none { return true }
-  kinds = cells.map(cell => read_cell(cell, :rain, :metric))
+
+  // A T is neither a figure nor a word, since it may be a name or a trace of rain.
+  kinds = cells.map(cell => read_cell(cell, :temperature, :metric))
+  is_word = cells.map(cell => read_cell(cell, :rain, :metric) == :unreadable)
   kinds.all(kind => kind is :unreadable | :blank)
-    and kinds.count(kind => kind == :unreadable) >= 2
+    and (is_word.count(it => it) >= 2 or columns.readings().any(((at, _)) => is_word[at]))
     and not cells.any(cell => looks_like_date(cell))
 }
 
