@@ -27,6 +27,9 @@ test "a column that only sounds like a reading isn't taken for one" {
     "Chance of rain",
     "Max sea temperature",
     "Date of max temp",
+    "Precip type",
+    "Rain MTD",
+    "Feels like max temp",
   )
   expect from_header(["Date", name, "Max", "Min", "Rain"])
     == Columns { date: :whole(0), high: 2, low: 3, rain: 4 }
