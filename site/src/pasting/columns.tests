@@ -36,6 +36,31 @@ test "a column that only sounds like a reading isn't taken for one" {
   expect from_header(["Date", name]) is none
 }
 
+test "a name with a word that the page doesn't know is never a reading" (
+  letters: List<u8>,
+  comes_first: Bool,
+) {
+  word = "z{letters.map(letter => "{Char(97 + letter % 26)}").join("")}"
+  known = each("High", "TMAX", "Max temp", "Low", "TN", "Minimum temperature", "Rain", "PRCP")
+  name = if comes_first { "{word} {known}" } else { "{known} ({word})" }
+  expect from_header(["Date", name]) is none and from_header(["Date", known]) is not none
+  expect from_header(["Date", name, "Max", "Min", "Rain"])
+    == Columns { date: :whole(0), high: 2, low: 3, rain: 4 }
+}
+
+test "rain goes by many names" {
+  name = each(
+    "Rainfall amount (millimetres)",
+    "PRCP (tenths of mm)",
+    "prcp (mm/day)",
+    "rain_sum",
+    "precip_in",
+    "24 hr precipitation (inches)",
+    "Rain gauge",
+  )
+  expect from_header(["Date", name]) == Columns { date: :whole(0), high: none, low: none, rain: 1 }
+}
+
 test "a high goes by many names" {
   name = each(
     "High (°F)",
