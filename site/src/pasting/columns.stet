@@ -11,21 +11,21 @@ const high_words = "high tmax tx max maximum maxt maxtemp tempmax maxtemperature
 const low_words = "low tmin tn min minimum mint mintemp tempmin mintemperature"
 const precipitation_words = "prcp precip precipitation pcpn rr"
 
-// These tell "Max Temp Flag" and "Max wind speed" from the temperature itself.
-const other_words = "flag attributes quality q qc time hours days probability wind gust gusts humidity rh pressure dew apparent soil grass sea water record normal departure anomaly chance rate date datum datetime"
-
-// All sorts of things have a "max", and "min" may mean minutes. So a name that doesn't say that
-// it's a temperature can have only these other words.
-const plain_words = "t c f m deg degc degf degree degrees celsius fahrenheit tenths of in air daily day daytime night overnight observed"
+// All sorts of things have a "max", or are about rain without being the day's total. So a reading's
+// name can have only these other words. "Température" falls into two, at its accent.
+const plain_words = "of in daily day h hr hour observed obs tenths whole"
+const temperature_words = "t temp temperature temperatur temperatura rature m air outdoor outside daytime night overnight deg degree degrees c degc tempc temperaturec celsius f degf tempf temperaturef fahrenheit"
+const rain_words = "rain rainfall total sum amount amt gauge mm millimeters millimetres inch inches"
 
 // It's none unless the row names a date and at least one kind of reading.
 pub fn from_header(row: [Text]) -> Columns? {
   columns = Columns {
     date: try date_columns(row),
-    high: temperature_column(row, high_words, low_words),
-    low: temperature_column(row, low_words, high_words),
+    high: reading_column(row, high_words, temperature_words),
+    low: reading_column(row, low_words, temperature_words),
     // If a table has both, its precipitation includes melted snow and its rain doesn't.
-    rain: rain_column(row, precipitation_words) else rain_column(row, "rain rainfall"),
+    rain: reading_column(row, precipitation_words, rain_words)
+      else reading_column(row, "rain rainfall", rain_words),
   }
 
   if columns.high is none and columns.low is none and columns.rain is none { return none }
@@ -47,19 +47,15 @@ fn column_called(row: [Text], wanted: Str) -> Int? {
   row.find_where(name => name.trim().equals_no_case_ascii(wanted))
 }
 
-fn temperature_column(row: [Text], words: Str, opposites: Str) -> Int? {
-  row.find_where(name => {
-    if not has_any(name, words) or has_any(name, "{opposites} {other_words}") { return false }
-    (own, plain) = (words_in(name), words_in("{words} {plain_words}"))
-    own.any(word => word.contains("temp") or word is "tmax" | "tmin" | "tx" | "tn")
-      or own.all(word => plain.has(word))
-  })
+fn reading_column(row: [Text], words: Str, other_words: Str) -> Int? {
+  row.find_where(
+    name => has_any(name, words) and has_only(name, "{words} {other_words} {plain_words}")
+  )
 }
 
-fn rain_column(row: [Text], words: Str) -> Int? {
-  row.find_where(
-    name => has_any(name, words) and not has_any(name, "{high_words} {low_words} {other_words}")
-  )
+fn has_only(name: Str, words: Str) -> Bool {
+  allowed = words_in(words)
+  words_in(name).all(word => allowed.has(word))
 }
 
 fn has_any(name: Str, words: Str) -> Bool {
