@@ -122,6 +122,12 @@ test "units, notes and totals don't end a table" {
   expect sheet.days == [Weather { rain: 10 }, Weather { rain: 20 }]
 }
 
+test "half an inch of rain isn't read as half a millimeter" {
+  header = each("date,rain (in)", "date,rain\n,inches")
+  sheet = pasted("{header}\n2026-07-01,0.5") catch _ { return }
+  expect sheet.days != [Weather { rain: 5 }]
+}
+
 test "a header that isn't understood isn't taken for a high, a low and the rain" {
   expect pasted("date,wind,cloud,snow\n2026-07-01,20,8,0") fails Refusal.unknown_columns
 }
