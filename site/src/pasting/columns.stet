@@ -1,5 +1,5 @@
 // Works out which of a table's columns hold what, from the names that weather services give them.
-import ../rules/units { Quantity }
+import ./cells { Notation }
 
 pub type DateColumns = whole(Int) | split(year: Int, month: Int, day: Int)
 
@@ -53,6 +53,22 @@ fn reading_column(row: [Text], words: Str, other_words: Str) -> Int? {
   )
 }
 
+// Whether a column's name, or the units below it, show that it isn't written in this notation.
+pub fn names_other_units(label: Str, notation: Notation) -> Bool {
+  name = label.replace("℃", " c").replace("℉", " f").replace("in/", "inches ")
+  if words_in(name).is_empty() { return false }
+  is_metric = has_any(name, "c degc tempc temperaturec celsius mm millimeters millimetres")
+  is_us = has_any(name, "f degf tempf temperaturef fahrenheit inch inches")
+    or words_in(name).last() == "in"
+  is_in_tenths = has_any(name, "tenths") or name.contains("0.1")
+  if has_any(name, "cm hundredths") or name.contains("0.01") { return true }
+  match notation {
+    :metric => is_us or is_in_tenths
+    :us => is_metric or is_in_tenths
+    :tenths => is_us or (is_metric and not is_in_tenths)
+  }
+}
+
 fn has_only(name: Str, words: Str) -> Bool {
   allowed = words_in(words)
   words_in(name).all(word => allowed.has(word))
@@ -73,12 +89,7 @@ pub fn cell_at(row: [Text], column: Int?) -> Str {
   if column is some(at) and at < row.size { row[at] } else { "" }
 }
 
-// Returns each column that has readings, and what they measure.
-pub fn Columns.readings(self) -> List<(Int, Quantity)> {
-  [(@high, Quantity.temperature), (@low, Quantity.temperature), (@rain, Quantity.rain)].filter_map(
-    ((column, quantity)) => column.map(at => (at, quantity))
-  )
-}
+pub fn Columns.readings(self) -> List<Int> { [@high, @low, @rain].filter_map(column => column) }
 
 // Returns how many cells a row needs, to reach all of these columns.
 pub fn Columns.width(self) -> Int {
@@ -87,7 +98,7 @@ pub fn Columns.width(self) -> Int {
     :split(year, month, day) => max(year, max(month, day))
   }
 
-  1 + max(last_of_date, @readings().map(((at, _)) => at).max() else 0)
+  1 + max(last_of_date, @readings().max() else 0)
 }
 
 pub fn Columns.date_in(self, row: [Text]) -> Text {

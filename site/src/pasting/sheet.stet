@@ -5,7 +5,7 @@ import ../rules/calendar { Day, year_of }
 import ../rules/station { Temperature, Weather }
 import ../rules/units { Quantity }
 import ./cells { DateOrder, Notation, date_order, looks_like_date, read_cell, read_day }
-import ./columns { Columns, cell_at, date_columns, from_header, without_header }
+import ./columns { Columns, cell_at, date_columns, from_header, names_other_units, without_header }
 
 // The oldest daily records begin in the 1700s, so an earlier year is a slip.
 const earliest_year = 1700
@@ -15,6 +15,7 @@ pub table Refusal | message: Str {
   unknown_columns | "The columns aren’t clear. Put a line such as “date, high, low, rain” at the top."
   unclear_dates   | "These dates could be day-first or month-first. Write them as 2026-07-04."
   no_readings     | "No line has a reading, a past date such as 2026-07-04, and a cell for each column."
+  other_units     | "A column names other units than these. Change “Written in”, or convert the table if it mixes them."
   broken_quotes   | "This isn’t a table that can be read. Look for a quotation mark that’s never closed."
 }
 
@@ -52,6 +53,10 @@ pub fn read_sheet(text: Str, notation: Notation, today: Day) -> Sheet fails Refu
   if header.is_empty() and not needs_no_header(rows) { fail Refusal.unknown_columns }
   columns = from_header(header) else without_header
   mark_strays(edit rows, header, columns)
+  if has_other_units(header, columns, notation)
+      or rows.any(row => not row.is_stray and has_other_units(row.cells, columns, notation)) {
+    fail Refusal.other_units
+  }
 
   // If cells are set apart by spaces, any blank one shifts the rest.
   fewest_cells = if is_spaced { width } else { usual_width(rows).clamp(columns.width(), width) }
@@ -193,8 +198,7 @@ fn mark_strays(edit rows: [Row], header: [Text], columns: Columns) {
   for at in 0..rows.size {
     if rows[at].is_stray { continue }
     cells = rows[at].cells
-    date = columns.date_in(cells)
-    if has_digit_at_each_end(date) or looks_like_date(date) {
+    if is_dated(cells, columns) {
       is_just_below_header = false
     } else if from_header(cells) is some(named) {
       is_stray = named != columns or (not header.is_empty() and names(cells) != names(header))
@@ -206,6 +210,16 @@ fn mark_strays(edit rows: [Row], header: [Text], columns: Columns) {
 
     rows[at].is_stray = is_stray
   }
+}
+
+fn has_other_units(cells: [Text], columns: Columns, notation: Notation) -> Bool {
+  not is_dated(cells, columns)
+    and columns.readings().any(at => names_other_units(cell_at(cells, at), notation))
+}
+
+fn is_dated(cells: [Text], columns: Columns) -> Bool {
+  date = columns.date_in(cells)
+  has_digit_at_each_end(date) or looks_like_date(date)
 }
 
 // This spares most rows from having their dates parsed once more.
@@ -228,7 +242,7 @@ fn is_heading(cells: [Text], columns: Columns) -> Bool {
   kinds = cells.map(cell => read_cell(cell, :temperature, :metric))
   is_word = cells.map(cell => read_cell(cell, :rain, :metric) == :unreadable)
   kinds.all(kind => kind is :unreadable | :blank)
-    and (is_word.count(it => it) >= 2 or columns.readings().any(((at, _)) => is_word[at]))
+    and (is_word.count(it => it) >= 2 or columns.readings().any(at => is_word[at]))
     and not cells.any(cell => looks_like_date(cell))
 }
 

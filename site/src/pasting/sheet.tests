@@ -117,15 +117,20 @@ test "readings above the header aren't dropped in silence" {
 }
 
 test "units, notes and totals don't end a table" {
-  aside = each("No rain on this date", "Gauge moved, see notes", "Sum,M,T", "Monthly,total,12")
+  aside = each(
+    "No rain on this date",
+    "Gauge moved, see notes",
+    "Sum,M,T",
+    "Monthly,total,12",
+    "Mean,20.1,0.01",
+  )
   sheet = pasted("date,high,rain\nday,deg,mm\n2026-07-01,,1\n{aside}\n2026-07-02,,2")
   expect sheet.days == [Weather { rain: 10 }, Weather { rain: 20 }]
 }
 
 test "half an inch of rain isn't read as half a millimeter" {
   header = each("date,rain (in)", "date,rain\n,inches")
-  sheet = pasted("{header}\n2026-07-01,0.5") catch _ { return }
-  expect sheet.days != [Weather { rain: 5 }]
+  expect pasted("{header}\n2026-07-01,0.5") fails Refusal.other_units
 }
 
 // Each of these is a column, its units, and the notations that they suit.
