@@ -48,6 +48,17 @@ test "what's doubtful is reported by its line, and counts as missing" {
   ]
 }
 
+test "a zero that the weather service flags as missing isn't a dry day" {
+  sheet = pasted("""
+    DATE,PRCP,PRCP_ATTRIBUTES
+    1926-07-01,0.0,"T,,6,"
+    1926-07-02,0.0,"P,,6,"
+    1926-07-03,0.0,",,6,0700"
+    """)
+  expect sheet.days == [Weather { rain: 0 }, Weather {}, Weather { rain: 0 }]
+  expect sheet.problems == [Problem { line: 3, message: "0.0 is flagged as missing or doubtful." }]
+}
+
 test "a blank in a table of spaces doesn't shift the rain into the low" {
   sheet = pasted("2026-07-01 20 10 3\n2026-07-02 20    3")
   expect sheet.days.size == 1 and sheet.problems.size == 1
