@@ -239,6 +239,54 @@ test "however a second table is headed, none of its lines is read as the first's
   expect_no_false_reading(drawn, text)
 }
 
+// A flag's column is named by `pattern`, with the reading's name in place of the #.
+data Flagging { pattern: Text, harmless: List<Text>, doubtful: List<Text> }
+
+const flaggings: List<Flagging> = [
+  Flagging {
+    pattern: "#_ATTRIBUTES",
+    harmless: ["", ",,7", "T,,W,2400", "H,,S", "G", "*"],
+    doubtful: ["P,,0,", ",X,6", "T,I,0,0700", "H", "I"],
+  },
+  Flagging {
+    pattern: "# Flag",
+    harmless: ["", "T", "E"],
+    doubtful: ["M", " m", "A", "C", "F", "L"],
+  },
+  Flagging { pattern: "Q_#", harmless: ["", "    0"], doubtful: ["1", "    9"] },
+]
+
+test "a doubtful flag costs its own reading, and no other" (seed: Int) {
+  var rng = random.new(seed), order: List<Int> = [0, 1, 2, 3, 4, 5, 6, 7]
+  rng.shuffle(edit order)
+  flagging = flaggings[rng.below(flaggings.size)]
+  names: List<Text> = [
+    "Max Temp",
+    "Min Temp",
+    "Total Precip",
+    ["Total Snow", "Max Gust"][rng.below(2)],
+  ]
+  header = names + names.map(name => flagging.pattern.replace("#", name))
+  var text = "date;{order.map(at => copy header[at]).join(";")}"
+  var expected = List<Weather>(), lost = 0
+  for number in 0..20 {
+    var cells: List<Text> = ["20", "10", "0", "0"], readings: List<Int?> = [200, 100, 0, 0]
+    for at in 0..4 {
+      is_doubtful = 0 < number < 19 and rng.chance(0.3)
+      flags = if is_doubtful { flagging.doubtful } else { flagging.harmless }
+      cells.push(flags[rng.below(flags.size)])
+      if is_doubtful { readings[at] = none }
+    }
+
+    text.add("\n{date_of(number)};{order.map(at => copy cells[at]).join(";")}")
+    expected.push(Weather { high: readings[0], low: readings[1], rain: readings[2] })
+    lost += readings[..3].count(reading => reading is none)
+  }
+
+  sheet = read_sheet(text, :metric, day("2027-01-08"))
+  expect sheet.days == expected and sheet.problems.size == lost
+}
+
 type Entry = dry | wet | blank | unreadable
 
 test "a date that's given several times is kept only if every line agrees" (
