@@ -79,7 +79,7 @@ fn has_any(name: Str, words: Str) -> Bool {
   words_in(name).any(word => wanted.has(word))
 }
 
-fn words_in(name: Str) -> List<Text> {
+pub fn words_in(name: Str) -> List<Text> {
   letters = name.lower_ascii().bytes.map(byte => if byte is 'a'..='z' { byte } else { ' ' })
   letters.words().list().map(word => word.utf8_lossy())
 }

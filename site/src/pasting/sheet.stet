@@ -6,6 +6,7 @@ import ../rules/station { Temperature, Weather }
 import ../rules/units { Quantity }
 import ./cells { DateOrder, Notation, date_order, looks_like_date, read_cell, read_day }
 import ./columns { Columns, cell_at, date_columns, from_header, names_other_units, without_header }
+import ./flags { Flag, flags_in, is_flagged }
 
 // The oldest daily records begin in the 1700s, so an earlier year is a slip.
 const earliest_year = 1700
@@ -36,6 +37,7 @@ type Row { line: Int, cells: List<Text>, is_stray: Bool = false }
 // A row has from `fewest_cells` to `width` cells, or else they may have shifted.
 type Layout {
   columns: Columns,
+  flags: List<Flag>,
   width: Int,
   fewest_cells: Int,
   notation: Notation,
@@ -69,7 +71,8 @@ pub fn read_sheet(text: Str, notation: Notation, today: Day) -> Sheet fails Refu
 
   order = date_order(dates) else fail Refusal.unclear_dates
 
-  layout = Layout { columns, width, fewest_cells, notation, order, today }
+  flags = flags_in(header, columns.readings())
+  layout = Layout { columns, flags, width, fewest_cells, notation, order, today }
   sheet_of(rows, layout, header) else fail Refusal.no_readings
 }
 
@@ -84,6 +87,7 @@ spec fn Layout.day_of(self, row: Row) -> Day? {
 }
 
 spec fn Layout.reading_of(self, row: Row, column: Int?, quantity: Quantity) -> Int? {
+  if is_flagged(@flags, row.cells, column) { return none }
   cell = read_cell(cell_at(row.cells, column).trim(), quantity, @notation)
   if cell is :reading(reading) { reading } else { none }
 }
@@ -311,6 +315,8 @@ fn Reader.weather_in(edit self, row: Row) -> Weather {
 fn Reader.reading_in(edit self, row: Row, column: Int?, quantity: Quantity) -> Int? {
   cell = cell_at(row.cells, column).trim()
   match read_cell(cell, quantity, @layout.notation) {
+    :reading(_) if is_flagged(@layout.flags, row.cells, column) =>
+      @report(row, "{cell.first_bytes(20)} is flagged as missing or doubtful.")
     :reading(reading) => return reading
     :blank => {}
     :unreadable => @report(row, "“{cell.first_bytes(20)}” isn’t a number.")

@@ -59,6 +59,10 @@ test "a zero that the weather service flags as missing isn't a dry day" {
   expect sheet.problems == [Problem { line: 3, message: "0.0 is flagged as missing or doubtful." }]
 }
 
+test "a column that's just called a flag is about the one before it" {
+  expect pasted("date,rain,flag,high\n2026-07-01,0,M,20").days == [Weather { high: 200 }]
+}
+
 test "a blank in a table of spaces doesn't shift the rain into the low" {
   sheet = pasted("2026-07-01 20 10 3\n2026-07-02 20    3")
   expect sheet.days.size == 1 and sheet.problems.size == 1
