@@ -63,6 +63,12 @@ test "a column that's just called a flag is about the one before it" {
   expect pasted("date,rain,flag,high\n2026-07-01,0,M,20").days == [Weather { high: 200 }]
 }
 
+test "two ditto marks don't give one day the next day's rain" {
+  expect pasted(
+    "date,high,rain\n2026-07-01,20,1\n2026-07-02,\",50\n2026-07-03,\",0"
+  ) fails Refusal.broken_quotes
+}
+
 test "a blank in a table of spaces doesn't shift the rain into the low" {
   sheet = pasted("2026-07-01 20 10 3\n2026-07-02 20    3")
   expect sheet.days.size == 1 and sheet.problems.size == 1
