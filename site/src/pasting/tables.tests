@@ -192,7 +192,10 @@ test "any table is read, saved and loaded with each reading in its own place" (
 fn expect_no_false_reading(drawn: Table, damaged: Str) {
   sheet = read_sheet(damaged, drawn.style.notation, day("2027-01-08"))
   for at, found in sheet.days {
-    expect found == Weather {} or found == drawn.days.get(sheet.first + at - drawn.first)
+    truth = drawn.days.get(sheet.first + at - drawn.first) else Weather {}
+    expect found.high is none or found.high == truth.high
+    expect found.low is none or found.low == truth.low
+    expect found.rain is none or found.rain == truth.rain
   }
 
   expect sheet.days == drawn.days or sheet.problems.any(it => not drawn.bad_lines.has(it.line))
@@ -215,6 +218,25 @@ test "whichever cell a line loses, no reading moves to another column" (
   _ = cells.remove(rng.below(cells.size))
   lines[at] = cells.join(drawn.style.separator)
   expect_no_false_reading(drawn, lines.join("\n"))
+}
+
+test "wherever two quotation marks fall, no reading moves to another day" (
+  seed: Int,
+  notation: Notation,
+) {
+  drawn = draw_table(seed, notation, 30)
+  var rng = random.new(seed), lines: List<Text> = drawn.text.lines().map(line => "{line}")
+  column = rng.below(drawn.style.fields.size)
+  for _ in 0..2 {
+    at = drawn.good_line(edit rng)
+    var cells = lines[at].split_text(drawn.style.separator).list().map(cell => "{cell}")
+    cells[column] = "\""
+    lines[at] = cells.join(drawn.style.separator)
+  }
+
+  expect_no_false_reading(drawn, lines.join("\n")) catch refusal {
+    expect refusal == :broken_quotes
+  }
 }
 
 test "however a second table is headed, none of its lines is read as the first's" (
