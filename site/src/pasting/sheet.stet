@@ -17,7 +17,7 @@ pub table Refusal | message: Str {
   unclear_dates   | "These dates could be day-first or month-first. Write them as 2026-07-04."
   no_readings     | "No line has a reading, a past date such as 2026-07-04, and a cell for each column."
   other_units     | "A column names other units than these. Change “Written in”, or convert the table if it mixes them."
-  broken_quotes   | "This isn’t a table that can be read. Look for a quotation mark that’s never closed."
+  broken_quotes   | "This isn’t a table that can be read. Look for a quotation mark that isn’t closed on its line."
 }
 
 pub data Problem { line: Int, message: Text }
@@ -171,6 +171,15 @@ fn csv_rows(text: Str) -> List<Row> {
     csv.repair(text, separator, csv.Leniency { quotes: :allow_bare, trim_around_quotes: true })
   var reader = csv.reader(repaired, separator), rows = List<Row>()
   while (reader.next() catch _ { fail Refusal.broken_quotes }) {
+    // A quoted note may have a line break, but a cell with a whole row's separators has swallowed a
+    // row.
+    width = reader.row.size
+    if reader.row.any(
+      cell => cell.has('\n') and 1 < width <= 1 + cell.bytes.count(byte => byte == separator)
+    ) {
+      fail Refusal.broken_quotes
+    }
+
     if reader.row.any(cell => not cell.is_blank()) {
       rows.push(Row { line: reader.line, cells: reader.row })
     }

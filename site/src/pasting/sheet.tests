@@ -69,6 +69,10 @@ test "two ditto marks don't give one day the next day's rain" {
   ) fails Refusal.broken_quotes
 }
 
+test "a quoted note may have two lines" {
+  expect pasted("date,note,rain\n2026-07-01,\"Hail,\nthen rain\",3").days == [Weather { rain: 30 }]
+}
+
 test "a blank in a table of spaces doesn't shift the rain into the low" {
   sheet = pasted("2026-07-01 20 10 3\n2026-07-02 20    3")
   expect sheet.days.size == 1 and sheet.problems.size == 1

@@ -235,7 +235,8 @@ test "wherever two quotation marks fall, no reading moves to another day" (
   }
 
   expect_no_false_reading(drawn, lines.join("\n")) catch refusal {
-    expect refusal == :broken_quotes
+    // The marks can hide so many separators that the columns aren't found.
+    expect refusal is :broken_quotes | :unknown_columns
   }
 }
 
