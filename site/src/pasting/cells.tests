@@ -51,3 +51,11 @@ test "a doubtful number isn't rounded into a dry day" {
   expect read_cell("-0.0", :rain, :metric) == :reading(0)
   expect read_cell("12.0", :rain, :tenths) == :reading(12)
 }
+
+test "a thousand tenths of rain aren't one" {
+  expect read_cell(each("1,000", "1.000"), :rain, :tenths) == :impossible
+}
+
+test "a run of dates isn't its first day" {
+  expect read_day("2026-07-01 - 2026-07-03", :day_first) is none
+}
