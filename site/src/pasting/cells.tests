@@ -1,3 +1,4 @@
+import ../rules/calendar { date_of }
 import ../rules/examples { day }
 
 test "the usual marks for a missing day aren't read as no rain" {
@@ -58,4 +59,25 @@ test "a thousand tenths of rain aren't one" {
 
 test "a run of dates isn't its first day" {
   expect read_day("2026-07-01 - 2026-07-03", :day_first) is none
+}
+
+test "a count of tenths is itself or is refused, however its thousands are marked" {
+  mark = each("", ",", ".", " ", "'")
+  for tenths in 0..=20_000 {
+    found = read_cell(tenths.with_commas().replace(",", mark), :rain, :tenths)
+    if found is :reading(reading) { expect reading == tenths }
+    if tenths < 1000 { expect found is :reading(_) }
+  }
+}
+
+test "a cell with two dates is no day" (first: i16, length: u8) {
+  (from, to) = (date_of(first), date_of(Int(first) + 1 + length))
+  (one, other) = each(
+    ("{from}", "{to}"),
+    ("{from}T09:00", "{to}T09:00"),
+    ("{from}".replace("-", ""), "{to}".replace("-", "")),
+    ("{from.day}/{from.month}/{from.year}", "{to.day}/{to.month}/{to.year}"),
+  )
+  expect read_day(one, :day_first) == from.day_number()
+  expect read_day("{one}{each(" - ", " to ", "–", "/", " ")}{other}", :day_first) is none
 }
