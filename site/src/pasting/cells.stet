@@ -31,7 +31,8 @@ pub fn read_cell(cell: Str, quantity: Quantity, notation: Notation) -> Cell {
 
   // A trace is rain that was seen, but was too little to measure.
   if quantity == :rain and text is "t" | "tr" | "trace" { return :reading(0) }
-  number = text.replace(",", ".").replace("−", "-").to_float() else return :unreadable
+  plain = text.replace(",", ".").replace("−", "-")
+  number = plain.to_float() else return :unreadable
 
   // In tenths, −99 is just a cold night.
   if blank_numbers.has(number) or (number == -99.0 and notation != :tenths) { return :blank }
@@ -40,6 +41,9 @@ pub fn read_cell(cell: Str, quantity: Quantity, notation: Notation) -> Cell {
   // Rounding would pass these off as readings, and often as a dry day.
   if quantity == :rain and number < 0.0 { return :impossible }
   if notation == :tenths and number != number.round() { return :impossible }
+
+  // Three digits after a mark may be thousands.
+  if notation == :tenths and plain.cut('.').1?.size == 3 { return :impossible }
   (lowest, highest) = possible_range(notation.units, quantity)
   :reading((number * F64(steps)).round().to_int(low: lowest, high: highest) else return :impossible)
 }
@@ -49,6 +53,7 @@ fn date_parts(cell: Str) -> (Int, Int, Int)? {
   (opening, rest) = cell.trim().cut(' ')
   if rest is some(ending) and ends_with_reading(ending) { return none }
   text = opening.cut('T').0
+  if has_date(cell.trim().bytes[text.size..]) { return none }
   if text.size == 8 and text.parse_digits(10) is some(digits) {
     return (digits / 10_000, digits / 100 % 100, digits % 100)
   }
@@ -56,6 +61,21 @@ fn date_parts(cell: Str) -> (Int, Int, Int)? {
   dashed = text.replace("/", "-").replace(".", "-")
   [one, two, three] = dashed.split('-').list() else return none
   (try one.parse_digits(10), try two.parse_digits(10), try three.parse_digits(10))
+}
+
+// What follows a date may be a time, which is never a year, a month and a day in either direction.
+fn has_date(text: [u8]) -> Bool {
+  if text.size < 8 { return false }
+  digits = text.map(byte => if byte.is_digit() { byte } else { ' ' })
+  numbers = digits.words().list().filter_map(word => word.utf8_lossy().parse_digits(10))
+  for at, number in numbers {
+    if 1700_00_00 <= number <= 9999_12_31 { return true }
+    if at < 2 or max(numbers[at - 2], number) < 1700 { continue }
+    parts = (numbers[at - 2], numbers[at - 1], number)
+    if DateOrder.all.any(order => day_from(parts, order) is not none) { return true }
+  }
+
+  false
 }
 
 // A line such as "2026-07-04 20,5 10,5 0,3" can be split at its commas by mistake. Its first cell

@@ -41,7 +41,7 @@ test "dates in both orders aren't settled by a vote" {
 }
 
 test "a date may be followed by a time, but not by a reading" {
-  time = each("9:00 AM", "0900", "00:00:00 -0500", "Sat")
+  time = each("9:00 AM", "0900", "00:00:00 -0500", "09:12:05 -1000", "23:59:59.000", "Sat")
   expect read_day("2026-07-04 {time}", :day_first) == day("2026-07-04")
   expect read_day("2026-07-04 {each("20", "−12", "M 10", "09:00 105")}", :day_first) is none
 }
