@@ -47,6 +47,11 @@ test "the winters that hang off either end of the record are listed" {
   expect ranking.ranked.size == 4
 }
 
+test "forty years aren't ranked against a period that ends a year after the readings" {
+  record = dates("1987-01-01", "2026-12-31")
+  expect figures(rank(mild_station(record, []), :mean, :usual, record)) == [(1987, 150)]
+}
+
 test "29 February is ranked among leap years alone" {
   ranking = rank(patchy_station(), :high, :usual, only("2004-02-29"))
   expect figures(ranking) == [(2004, 200)] and gaps(ranking) == []
