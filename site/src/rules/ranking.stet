@@ -171,6 +171,11 @@ pub fn rank(station: Station, measure: Measure, tolerance: Tolerance, selection:
 
   claim result.is_oldest_first()
 
+  // However long the dates are, none are ranked that reach a month beyond the readings.
+  claim every year in result.ranked {
+    station.span.first - year.run.span.first < 28 and year.run.span.last - station.span.last < 28
+  }
+
   // No year looks drier than it was because nobody read the gauge.
   claim every year in result.ranked {
     every day in year.run.span.first..=year.run.span.last {
