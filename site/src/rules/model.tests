@@ -123,7 +123,9 @@ fn expect_plain_rankings(seed: Int, selection: Span) {
         run = Run { year, span: Span { first: days[0], last: days[days.size - 1] } }
         readings = covered.filter_map(day => plain_reading(day, measure))
         missing = days.size - readings.size
-        if missing > plain_allowance(days.size, measure, tolerance) {
+        beyond = max(days.count(day => day < record.first), days.count(day => day > record.last))
+        if missing > plain_allowance(days.size, measure, tolerance)
+            or beyond > plain_allowance(365, measure, tolerance) {
           expected.left_out.push(LeftOut { run, missing })
         } else {
           exact = readings.sum() / if measure == :rain { 1.0 } else { F64(readings.size) }

@@ -35,9 +35,12 @@ pub fn most_missing(measure: Measure, tolerance: Tolerance, span: Span) -> Int {
   min(span.days() * tolerance.percent / 100, span.days().ceil_div(366) * tolerance.percent)
 }
 
-// It's none if too many days are missing.
+// It's none if too many days are missing. Forty years' allowances add up to a whole year, so only
+// one year's may be spent beyond an end of the readings.
 pub fn figure_of(series: Series, measure: Measure, tolerance: Tolerance, span: Span) -> Int? {
-  claim (result is none) == (series.tally(span).missing > most_missing(measure, tolerance, span))
+  claim (result is none)
+    == (series.tally(span).missing > most_missing(measure, tolerance, span)
+      or series.overhang(span) > tolerance.percent)
   claim if measure != :rain and result is some(mean) {
     readings = series.tally(span).measured * measure.readings_a_day
     2 * (mean * readings - series.tally(span).sum).abs() <= readings
@@ -52,6 +55,7 @@ pub fn figure_of(series: Series, measure: Measure, tolerance: Tolerance, span: S
 
   tally = series.tally(span)
   if tally.missing > most_missing(measure, tolerance, span) { return none }
+  if series.overhang(span) > tolerance.percent { return none }
   if measure == :rain { return tally.sum }
   divide_rounded(tally.sum, tally.measured * measure.readings_a_day)
 }
@@ -119,6 +123,11 @@ spec fn are_too_many(missing: Int, days: Int, measure: Measure, tolerance: Toler
   missing * 5 > days or missing > 20 * years
 }
 
+spec fn reaches_too_far(span: Span, record: Span, tolerance: Tolerance) -> Bool {
+  days = if tolerance == :strict { 0 } else if tolerance == :usual { 10 } else { 20 }
+  span.first < record.first - days or span.last > record.last + days
+}
+
 // Rain is the total, and a temperature is the nearest mean of the days that were measured.
 spec fn has_true_figure(year: Ranked, series: Series, measure: Measure) -> Bool {
   sum = series.sum_over(year.run.span.first, year.run.span.last)
@@ -151,6 +160,7 @@ pub fn rank(station: Station, measure: Measure, tolerance: Tolerance, selection:
     is_like(year.run, selection)
       and year.missing == series.missing_over(span.first, span.last)
       and not are_too_many(year.missing, span.days(), measure, tolerance)
+      and not reaches_too_far(span, station.span, tolerance)
       and has_true_figure(year, series, measure)
   }
 
@@ -159,7 +169,8 @@ pub fn rank(station: Station, measure: Measure, tolerance: Tolerance, selection:
     is_like(year.run, selection)
       and span.overlaps(station.span)
       and year.missing == series.missing_over(span.first, span.last)
-      and are_too_many(year.missing, span.days(), measure, tolerance)
+      and (are_too_many(year.missing, span.days(), measure, tolerance)
+        or reaches_too_far(span, station.span, tolerance))
   }
 
   // The sentences rely on finding the selected dates themselves, and on the oldest year being
@@ -210,7 +221,8 @@ fn rank_runs(series: Series, measure: Measure, tolerance: Tolerance, runs: [Run]
 
   claim every year in result.left_out {
     year.missing == series.tally(year.run.span).missing
-      and year.missing > most_missing(measure, tolerance, year.run.span)
+      and (year.missing > most_missing(measure, tolerance, year.run.span)
+        or series.overhang(year.run.span) > tolerance.percent)
   }
 
   var ranking = Ranking {}

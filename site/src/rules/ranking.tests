@@ -52,6 +52,13 @@ test "forty years aren't ranked against a period that ends a year after the read
   expect figures(rank(mild_station(record, []), :mean, :usual, record)) == [(1987, 150)]
 }
 
+test "two years may reach ten days beyond the readings, but not eleven" {
+  station = mild_station(five_years, [])
+  expect figures(rank(station, :mean, :usual, dates("2001-12-22", "2004-01-10"))).size == 4
+  expect figures(rank(station, :mean, :usual, dates("2001-12-21", "2004-01-11")))
+    == [(2001, 150), (2002, 150)]
+}
+
 test "29 February is ranked among leap years alone" {
   ranking = rank(patchy_station(), :high, :usual, only("2004-02-29"))
   expect figures(ranking) == [(2004, 200)] and gaps(ranking) == []

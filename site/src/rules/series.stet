@@ -41,6 +41,11 @@ pub fn Series.on(self, day: Int) -> Reading? {
   if @first <= day < @first + @readings.size { @readings[day - @first] } else { none }
 }
 
+// Returns how many days a span sticks out at its worse end. It's at most 0 if the span is inside.
+pub fn Series.overhang(self, span: Span) -> Int {
+  max(@first - span.first, span.last + 1 - (@first + @readings.size))
+}
+
 // Returns how many of the readings come before this day.
 fn Series.position(self, day: Int) -> Int { (day - @first).clamp(0, @readings.size) }
 

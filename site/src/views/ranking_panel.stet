@@ -98,7 +98,8 @@ view LeftOut() {
     }
   </div>
   <p class="muted rule">
-    {rule_sentence()} if inquiry.ranking.left_out.is_empty() { " No year is left out." }
+    {rule_sentence()} {overhang_sentence()}
+    if inquiry.ranking.left_out.is_empty() { " No year is left out." }
   </p>
   <ul class="left-out" aria-label="Years left out">
     for year in inquiry.ranking.left_out key year.run.year {
@@ -130,4 +131,11 @@ fn rule_sentence() -> Text {
   }
 
   rule
+}
+
+// For a year or less, the allowance already says this.
+fn overhang_sentence() -> Text {
+  days = inquiry.tolerance.percent
+  if most_missing(inquiry.measure, inquiry.tolerance, inquiry.selection) <= days { return "" }
+  " It’s also left out if it reaches more than {days_text(days)} beyond the readings."
 }

@@ -55,3 +55,11 @@ test "the allowance is told for the years in which a leap day changes it" {
     "if any day is missing. When these dates have 10 days, it may lack 1.",
   )
 }
+
+test "the limit at the ends of the readings is told for a run of years" {
+  tab = open_millbrook()
+  tab.type("From", "2023-06-11")
+  expect tab.texts(css("p.rule")) == [
+    "A year is left out if it lacks more than 20 of these 731 days. It’s also left out if it reaches more than 10 days beyond the readings.",
+  ]
+}
