@@ -73,3 +73,20 @@ test "runs of more than a year are said to overlap" {
   expect ask_about_rain(dates("2001-01-01", "2002-12-31")).headline
     == "2001–2002 was the wettest of 2 overlapping periods"
 }
+
+test "a year that was wetter in spite of a gap isn't passed over" {
+  record = dates("2001-01-01", "2006-12-31")
+  station = mild_station(record, [
+    (only("2001-06-01"), Weather { rain: 300 }),
+    (only("2004-06-01"), Weather { rain: 900 }),
+    (only("2004-06-02"), Weather {}),
+    (only("2006-06-01"), Weather { rain: 200 }),
+  ])
+  selection = dates("2006-06-01", "2006-06-30")
+  question = Question { selection, measure: :rain, normal: none, baseline: record }
+  expect answer(station, question, rank(station, :rain, :usual, selection)).details[1..] == [
+    "Among the ranked years, these dates were last wetter in 2001, at 88.0 mm.",
+    "Missing days keep 2004 out of the ranking.",
+    "Even with days missing, 2004 had more rain.",
+  ]
+}
