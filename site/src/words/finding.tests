@@ -1,3 +1,4 @@
+import random
 import ../rules/examples { dates, mild, mild_station, only }
 import ../rules/ranking { rank }
 import ../rules/station { Weather }
@@ -89,4 +90,44 @@ test "a year that was wetter in spite of a gap isn't passed over" {
     "Missing days keep 2004 out of the ranking.",
     "Even with days missing, 2004 had more rain.",
   ]
+}
+
+// Each year from 2001 has a reading on 1 June, and then a 0 or, if it has a gap, nothing.
+fn ask_about_last_year(measure: Measure, readings: [Int], gaps: [Int]) -> Finding {
+  last_year = 2000 + readings.size
+  record = dates("2001-01-01", "{last_year}-12-31")
+  var changes = List<(Span, Weather)>()
+  for at, reading in readings {
+    changes.push(
+      (only("{2001 + at}-06-01"), Weather { high: reading, low: reading, rain: reading })
+    )
+    second: Int? = if gaps.has(at) { none } else { 0 }
+    changes.push((only("{2001 + at}-06-02"), Weather { high: second, low: second, rain: second }))
+  }
+
+  station = mild_station(record, changes)
+  selection = dates("{last_year}-06-01", "{last_year}-06-02")
+  question = Question { selection, measure, normal: none, baseline: record }
+  answer(station, question, rank(station, measure, :usual, selection))
+}
+
+test "what's said of other years is true of those that are left out too" (
+  seed: Int,
+  measure: Measure,
+) {
+  var rng = random.new(seed)
+  readings = List.filled_by(12, _ => 10 * rng.below(20))
+  gaps = List.filled_by(rng.below(4), _ => rng.below(11))
+  found = ask_about_last_year(measure, readings, gaps)
+  sign = if found.leaning == :warm or found.leaning == :wet { 1 } else { -1 }
+  if found.details.first_where(it => it.starts_with("These dates were last")) is some(said) {
+    latest = readings.find_last_where(it => sign * it > sign * readings[11]) else panic("one was")
+    expect said.contains(" in {2001 + latest},")
+  }
+
+  // A place among the wettest comes with each year that's known to beat it, and with no other.
+  for at in gaps {
+    expect found.details.any(it => it.contains("{2001 + at}") and it.contains("more rain"))
+      == (found.leaning == :wet and readings[at] > readings[11])
+  }
 }
