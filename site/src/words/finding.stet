@@ -1,6 +1,6 @@
 // The answer to "Is this unusual?", in sentences that a reporter could print.
 import ../rules/calendar { Span }
-import ../rules/ranking { Place, Ranked, Ranking }
+import ../rules/ranking { LeftOut, Place, Ranked, Ranking }
 import ../rules/station { Measure, Station }
 import ../rules/units { Units }
 import ./phrases { listed, ordinal, span_text, years_text }
@@ -92,11 +92,14 @@ pub fn answer(station: Station, question: Question, ranking: Ranking) -> Finding
   place = ranking.place_of(own.figure)
   if place.is_tied() { details.push(tie_sentence(ranking, own)) }
   details.push(since_sentence(station.units, question.measure, ranking, own))
+  details += left_out_sentences(ranking)
+  leaning = leaning_of(question.measure, place.is_nearer_top(question.measure))
+  if leaning == :wet { details += wetter_anyway_sentences(station, ranking, own) }
   Finding {
     headline: headline_of(question, place, ranking.ranked.size),
-    details: details + left_out_sentences(ranking),
+    details,
     rarity: rarity_of(place, ranking.ranked.size),
-    leaning: leaning_of(question.measure, place.is_nearer_top(question.measure)),
+    leaning,
   }
 }
 
@@ -170,12 +173,26 @@ fn since_sentence(units: Units, measure: Measure, ranking: Ranking, own: Ranked)
   is_high = ranking.place_of(own.figure).is_nearer_top(measure)
   word = comparative(leaning_of(measure, is_high))
   rival = ranking.last_beyond(own, is_high) else return "No earlier year in the ranking was {word}."
-  "These dates were last {word} in {years_text(rival.run.span)}, at {units.show(measure.quantity, rival.figure)}."
+
+  // A year that's been left out since then might be the true answer.
+  is_sure = not ranking.left_out.any(year => rival.run.year < year.run.year < own.run.year)
+  subject = if is_sure { "These dates" } else { "Among the ranked years, these dates" }
+  "{subject} were last {word} in {years_text(rival.run.span)}, at {units.show(measure.quantity, rival.figure)}."
 }
 
 fn left_out_sentences(ranking: Ranking) -> List<Text> {
-  years = ranking.left_out.map(year => years_text(year.run.span))
-  if years.is_empty() { return [] }
-  subject = if years.size > most_years_to_name { "{years.size} years" } else { listed(years) }
-  ["Missing days keep {subject} out of the ranking."]
+  if ranking.left_out.is_empty() { return [] }
+  ["Missing days keep {named(ranking.left_out)} out of the ranking."]
+}
+
+// A gap can only hide more rain, so these years were wetter for certain.
+fn wetter_anyway_sentences(station: Station, ranking: Ranking, own: Ranked) -> List<Text> {
+  wetter = ranking.left_out.filter(year => station.rain.tally(year.run.span).sum > own.figure)
+  if wetter.is_empty() { return [] }
+  ["Even with days missing, {named(wetter)} had more rain."]
+}
+
+fn named(years: [LeftOut]) -> Text {
+  if years.size > most_years_to_name { return "{years.size} years" }
+  listed(years.map(year => years_text(year.run.span)))
 }

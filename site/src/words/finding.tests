@@ -24,7 +24,7 @@ test "a tie is called a tie, and the last warmer year is an earlier one" {
   expect finding.details == [
     "The mean temperature was 20.0 °C, which is 4.5 °C above the 2001–2021 normal.",
     "That ties with 2010.",
-    "These dates were last warmer in 2005, at 23.0 °C.",
+    "Among the ranked years, these dates were last warmer in 2005, at 23.0 °C.",
     "Missing days keep 2008 out of the ranking.",
   ]
 }

@@ -96,6 +96,10 @@ fn plain_answer(measure: Measure, figures: [Int?], normal: Int, own_year: Int) -
   for at, figure in figures {
     year = 1901 + at
     if figure is none { left_out.push(year) }
+    if figure is none and year < own_year {
+      since = since.replace("These", "Among the ranked years, these")
+    }
+
     if figure == own and year != own_year { tied.push(year) }
     if figure is some(other) and year < own_year and other != own and (other > own) == is_high {
       since = "These dates were last {stem}er in {year}, at {amount(measure, other)}."
