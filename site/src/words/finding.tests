@@ -131,3 +131,15 @@ test "what's said of other years is true of those that are left out too" (
       == (found.leaning == :wet and readings[at] > readings[11])
   }
 }
+
+fn ask_about_mild_years(selection: Span) -> Finding {
+  record = dates("2001-01-01", "2020-12-31")
+  station = mild_station(record, [])
+  question = Question { selection, measure: :mean, normal: none, baseline: record }
+  answer(station, question, rank(station, :mean, :usual, selection))
+}
+
+test "twenty years of readings don't have 38 years left out" {
+  expect ask_about_mild_years(dates("2001-01-01", "2020-12-31")).details[1]
+    == "Missing days keep 38 periods out of the ranking."
+}
