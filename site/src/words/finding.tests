@@ -143,3 +143,11 @@ test "twenty years of readings don't have 38 years left out" {
   expect ask_about_mild_years(dates("2001-01-01", "2020-12-31")).details[1]
     == "Missing days keep 38 periods out of the ranking."
 }
+
+test "an answer counts years, or else periods if its dates are longer than that" (length: u16) {
+  first = examples.day("2001-01-01")
+  days = each(366, 367, 1 + Int(length) % 7000)
+  found = ask_about_mild_years(Span { first, last: first + days - 1 })
+  said = "{found.headline} {found.details.join(" ")}"
+  expect said.contains(" years") == (days <= 366) and said.contains(" periods") == (days > 366)
+}
