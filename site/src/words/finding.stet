@@ -86,13 +86,13 @@ pub fn answer(station: Station, question: Question, ranking: Ranking) -> Finding
   var details: List<Text> = [figure_sentence(station.units, question, own.figure)]
   if ranking.ranked.size == 1 {
     headline = "{span_text(question.selection)} has no other year to be ranked against"
-    return Finding { headline, details: details + left_out_sentences(ranking) }
+    return Finding { headline, details: details + left_out_sentences(ranking, question.selection) }
   }
 
   place = ranking.place_of(own.figure)
   if place.is_tied() { details.push(tie_sentence(ranking, own)) }
   details.push(since_sentence(station.units, question.measure, ranking, own))
-  details += left_out_sentences(ranking)
+  details += left_out_sentences(ranking, question.selection)
   leaning = leaning_of(question.measure, place.is_nearer_top(question.measure))
   if leaning == :wet { details += wetter_anyway_sentences(station, ranking, own) }
   Finding {
@@ -117,7 +117,9 @@ fn too_patchy(station: Station, question: Question, ranking: Ranking) -> Finding
     details.push("At least {station.units.show(:rain, tally.sum)} fell.")
     beaten = ranking.ranked.count(year => year.figure < tally.sum)
     if beaten > 0 {
-      details.push("That alone beats {beaten} of the {ranking.ranked.size} years that are ranked.")
+      details.push(
+        "That alone beats {beaten} of the {ranking.ranked.size} {runs_noun(question.selection)} that are ranked."
+      )
     }
   }
 
@@ -165,7 +167,10 @@ fn figure_sentence(units: Units, question: Question, figure: Int) -> Text {
 
 fn tie_sentence(ranking: Ranking, own: Ranked) -> Text {
   others = ranking.ranked.filter(year => year.figure == own.figure and year != own)
-  if others.size > most_years_to_name { return "That ties with {others.size} other years." }
+  if others.size > most_years_to_name {
+    return "That ties with {others.size} other {runs_noun(own.run.span)}."
+  }
+
   "That ties with {listed(others.map(year => years_text(year.run.span)))}."
 }
 
@@ -176,23 +181,32 @@ fn since_sentence(units: Units, measure: Measure, ranking: Ranking, own: Ranked)
 
   // A year that's been left out since then might be the true answer.
   is_sure = not ranking.left_out.any(year => rival.run.year < year.run.year < own.run.year)
-  subject = if is_sure { "These dates" } else { "Among the ranked years, these dates" }
+  subject = if is_sure {
+    "These dates"
+  } else {
+    "Among the ranked {runs_noun(own.run.span)}, these dates"
+  }
+
   "{subject} were last {word} in {years_text(rival.run.span)}, at {units.show(measure.quantity, rival.figure)}."
 }
 
-fn left_out_sentences(ranking: Ranking) -> List<Text> {
+fn left_out_sentences(ranking: Ranking, selection: Span) -> List<Text> {
   if ranking.left_out.is_empty() { return [] }
-  ["Missing days keep {named(ranking.left_out)} out of the ranking."]
+  ["Missing days keep {named(ranking.left_out, selection)} out of the ranking."]
 }
 
 // A gap can only hide more rain, so these years were wetter for certain.
 fn wetter_anyway_sentences(station: Station, ranking: Ranking, own: Ranked) -> List<Text> {
   wetter = ranking.left_out.filter(year => station.rain.tally(year.run.span).sum > own.figure)
   if wetter.is_empty() { return [] }
-  ["Even with days missing, {named(wetter)} had more rain."]
+  ["Even with days missing, {named(wetter, own.run.span)} had more rain."]
 }
 
-fn named(years: [LeftOut]) -> Text {
-  if years.size > most_years_to_name { return "{years.size} years" }
+fn named(years: [LeftOut], selection: Span) -> Text {
+  if years.size > most_years_to_name { return "{years.size} {runs_noun(selection)}" }
   listed(years.map(year => years_text(year.run.span)))
+}
+
+fn runs_noun(selection: Span) -> Text {
+  if selection.days() > 366 { "periods" } else { "years" }
 }
