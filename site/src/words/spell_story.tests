@@ -47,6 +47,13 @@ test "a spell at either end of the readings is at least so long" {
   ]
 }
 
+test "the time since the last spell comes with the gap that could hide another" {
+  expect told("oxxxo????oo", "1970-01-11")[1..] == [
+    "The last one ended 7 days earlier, on 4 Jan 1970, after 3 days.",
+    "Readings are missing for 4 days in between.",
+  ]
+}
+
 data PlainSpell { span: Span, days: Int, is_open: Bool }
 
 fn PlainSpell.length(self) -> Text { "{if @is_open { "at least " } else { "" }}{@days} days" }
