@@ -1,5 +1,6 @@
 // Checks all that's printed about spells against a plain model, which reads a strip of days.
 import random
+import ../rules/calendar { date_of }
 import ../rules/examples { day }
 import ../rules/spell_kinds { spells_at }
 import ../rules/spells { Threshold }
@@ -52,6 +53,20 @@ test "the time since the last spell comes with the gap that could hide another" 
     "The last one ended 7 days earlier, on 4 Jan 1970, after 3 days.",
     "Readings are missing for 4 days in between.",
   ]
+}
+
+test "a time that's told with no warning is right, whatever the weather in the gaps" (seed: Int) {
+  var rng = random.new(seed), strip = ""
+  for _ in 0..rng.below(8) {
+    strip.add(["o", "oxxxo", "oxxxxxo", "o????o", "o?o"][rng.below(5)])
+  }
+
+  strip.add(each("oooo", "oxxx"))
+  date = "{date_of(strip.size - 1)}"
+  said = told(strip, date)
+  if said.any(it => it.contains(" earlier")) and not said.any(it => it.contains("missing")) {
+    expect said[1] == told(strip.replace("?", "x"), date)[1]
+  }
 }
 
 data PlainSpell { span: Span, days: Int, is_open: Bool }
