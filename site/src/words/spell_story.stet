@@ -19,7 +19,9 @@ pub fn story_of(kind: SpellKind, series: Series, spells: [Span], selection: Span
   none_found = "No {kind.name} spell was recorded in these dates"
   previous = spells.last_where(spell => spell.last < selection.first)
     else return Story { lead: none_found }
-  Story { lead: none_found, details: ["The last one {ending(series, previous, selection)}"] }
+  var details: List<Text> = ["The last one {ending(series, previous, selection)}"]
+  details += gap_sentences(series, Span.between(previous.last, selection.first - 1))
+  Story { lead: none_found, details }
 }
 
 fn ending(series: Series, spell: Span, later: Span) -> Text {
@@ -36,18 +38,19 @@ fn history(series: Series, spells: [Span], spell: Span) -> List<Text> {
     },
   ]
   if last_tie(spells, spell) is some(tie) { sentences.push("It ties with {span_text(tie)}.") }
-
-  // A gap could hide a longer spell, so the reader is told of any.
-  missing = series.tally(Span.between(longer?.last else series.first, spell.first)).missing
-  if missing > 0 {
-    sentences.push("Readings are missing for {days_text(missing)} in between.")
-  }
-
+  sentences += gap_sentences(series, Span.between(longer?.last else series.first, spell.first))
   if spell.last == series.first + series.readings.size - 1 {
     sentences.push("It was still going at the last reading.")
   }
 
   sentences
+}
+
+// A gap could hide another spell, so the reader is told of any.
+fn gap_sentences(series: Series, between: Span) -> List<Text> {
+  missing = series.tally(between).missing
+  if missing == 0 { return [] }
+  ["Readings are missing for {days_text(missing)} in between."]
 }
 
 pub fn length_text(series: Series, spell: Span) -> Text {

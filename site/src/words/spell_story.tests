@@ -102,6 +102,12 @@ fn plain_story(name: Str, strip: Str, spells: [PlainSpell], selection: Span) -> 
   for at, spell in spells {
     if spell.span.last < selection.first {
       story.details = ["The last one {spell.ending(selection.first)}"]
+      missing = strip.bytes[spell.span.last..selection.first].count(letter => letter == '?')
+      if missing > 0 {
+        story.details.push(
+          "Readings are missing for {missing.with_noun("day", "days")} in between."
+        )
+      }
     } else if spell.span.first <= selection.last and spell.days >= longest {
       longest = spell.days
       story.lead = "{if spell.is_open { "At least " } else { "" }}{longest} {name} days in a row, {span_text(spell.span)}"
