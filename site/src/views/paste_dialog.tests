@@ -42,6 +42,15 @@ test "a file can be dropped in" {
   expect tab.texts(css(".headline")) == ["1 Jul 2026 has no other year to be ranked against"]
 }
 
+test "of two files that are dropped together, one isn't lost in silence" {
+  tab = open_tab("/")
+  tab.click("Paste readings")
+  tab.add_file("2025.csv", "text/csv", "2025-07-01,20,10,3".bytes)
+  tab.add_file("2026.csv", "text/csv", "2026-07-01,20,10,3".bytes)
+  tab.drop_files(css(".drop-zone"), ["2025.csv", "2026.csv"])
+  expect tab.is_visible("Give one file at a time. To join tables, paste one below the other.")
+}
+
 test "a long paste joins the header that was typed, and stays out of the box" {
   tab = open_tab("/")
   paste(tab, "date,rain\n")
