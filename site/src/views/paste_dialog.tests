@@ -51,6 +51,22 @@ test "of two files that are dropped together, one isn't lost in silence" {
   expect tab.is_visible("Give one file at a time. To join tables, paste one below the other.")
 }
 
+test "a drop is taken whole, or else leaves the box as it was and says why" {
+  tab = open_tab("/")
+  paste(tab, "typed")
+  for count in [each(1..=3), each(1..=2)] {
+    before = tab.value("Readings")
+    names = List.filled_by(count, at => "file {at + 1} of {count}")
+    for name in names { tab.add_file(name, "text/csv", name.bytes) }
+    tab.drop_files(css(".drop-zone"), names)
+    if tab.count(css(".drop-zone [role=alert]")) > 0 {
+      expect count > 1 and tab.value("Readings") == before
+    } else {
+      expect names.all(name => tab.value("Readings").contains(name))
+    }
+  }
+}
+
 test "a long paste joins the header that was typed, and stays out of the box" {
   tab = open_tab("/")
   paste(tab, "date,rain\n")
