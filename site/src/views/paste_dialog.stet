@@ -78,14 +78,20 @@ pub view PasteDialog(edit draft: Draft, on.accept: Pasted, on.close) {
 }
 
 view TextSource(edit text: Text) {
-  var is_unreadable = false
+  var complaint: Text? = none
 
-  action open(file: File) {
+  action open(files: List<File>) {
     restart if running
+
+    file = files.first() else return
+    if files.size > 1 {
+      @complaint = "Give one file at a time. To join tables, paste one below the other."
+      return
+    }
 
     // Only a header's accents and degree signs are lost if the file isn't UTF-8.
     bytes = await Files.read_bytes(file)
-    @is_unreadable = bytes is none
+    @complaint = if bytes is none { "That file couldn’t be read." } else { none }
     if bytes is some(contents) { @text = contents.utf8_lossy() }
   }
 
@@ -96,7 +102,7 @@ view TextSource(edit text: Text) {
     @text = "{@text.first_bytes(start)}{event.text}{@text.slice(end, @text.size) else ""}"
   }
 
-  <uploads.DropZone class="stack" on.files={for file in value { open(file) }}>
+  <uploads.DropZone class="stack" on.files={open(value)}>
     if @text.size > most_bytes_in_box {
       <p class="loaded">"{@text.lines().size.with_commas()} lines are loaded."</p>
     } else {
@@ -110,18 +116,14 @@ view TextSource(edit text: Text) {
       ></textarea>
     }
     <div class="row">
-      <uploads.FileButton
-        class="small"
-        multiple={false}
-        on.files={for file in value { open(file) }}
-      >
+      <uploads.FileButton class="small" multiple={false} on.files={open(value)}>
         <Icon name={icons.folder_open}/>"Open a file"
       </uploads.FileButton>
       <button type="button" class="small ghost" disabled={@text.is_empty()} on.click={@text = ""}>
         "Clear"
       </button>
-      if @is_unreadable {
-        <span class="danger" role="alert">"That file couldn’t be read."</span>
+      if @complaint is some(complaint) {
+        <span class="danger" role="alert">{complaint}</span>
       }
     </div>
   </uploads.DropZone>
