@@ -1,4 +1,4 @@
-import test_tabs { css, open_tab }
+import test_tabs { BrowserTab, css, open_tab }
 import ./drawings { boxes_at, x_of }
 import ./millbrook { first_view, open_millbrook, paste }
 
@@ -52,6 +52,24 @@ test "a threshold in Celsius isn't kept for Fahrenheit" {
   tab.type("Lowest hot high", "31")
   tab.click("°F")
   expect (tab.value("Lowest hot high").to_int() else 0) > 75
+}
+
+fn use_readings(tab: BrowserTab, text: Str) {
+  paste(tab, text)
+  tab.click("Use these readings")
+}
+
+fn choose_threshold(tab: BrowserTab, degrees: Str) {
+  tab.type("Lowest hot high", degrees)
+  tab.press("enter")
+}
+
+test "a desert's threshold isn't kept for the next station that has no name" {
+  tab = open_tab("/")
+  use_readings(tab, "1999-07-01,40,20,0")
+  choose_threshold(tab, "45")
+  use_readings(tab, "1999-07-01,5,1,0")
+  expect tab.value("Lowest hot high") == "6"
 }
 
 test "a day is dry just under 1 mm or 0.04 in, and wet at that" {
