@@ -72,6 +72,26 @@ test "a desert's threshold isn't kept for the next station that has no name" {
   expect tab.value("Lowest hot high") == "6"
 }
 
+type Step = select_dates | paste_in_other_tab | show_invented | forget
+
+test "a threshold lasts just as long as the readings that it was chosen for" {
+  tab = open_tab("/")
+  use_readings(tab, "1999-07-01,40,20,0")
+  choose_threshold(tab, "45")
+  step = each(Step.all)
+  match step {
+    :select_dates => tab.click("Whole year")
+    :paste_in_other_tab => use_readings(open_tab("/"), "1999-07-01,40,1,9")
+    :show_invented => tab.type("Station", "Kestrel Ridge (invented)")
+    :forget => {
+      tab.click("Forget")
+      tab.click("Forget them")
+    }
+  }
+
+  expect (tab.value("Lowest hot high") == "45") == (step == :select_dates)
+}
+
 test "a day is dry just under 1 mm or 0.04 in, and wet at that" {
   (notation, dry, wet) = each(("°C and millimeters", "0.9", "1"), ("°F and inches", "0.03", "0.04"))
   var text = "date,rain\n2026-07-01,{wet}\n2026-07-09,{wet}"
