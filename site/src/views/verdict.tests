@@ -1,5 +1,5 @@
-import test_tabs { css }
-import ./millbrook { open_millbrook }
+import test_tabs { css, open_tab }
+import ./millbrook { open_millbrook, paste }
 
 with test_tabs
 
@@ -24,4 +24,11 @@ test "pasted readings open on the month so far, ranked four ways" {
     "Millbrook: 1–10 Jun 2025 was the driest of 4 years. The total rainfall was 12.0 mm"
   )
   expect copied.ends_with("Missing days keep 2022 and 2023 out of the ranking.")
+}
+
+test "two years of temperatures aren't called a century's normal" {
+  tab = open_tab("/")
+  paste(tab, "1927-07-01,,,3\n2025-07-01,20,10,3\n2026-07-01,22,12,3")
+  tab.click("Use these readings")
+  expect tab.has_text(css(".details"), "1.0 °C above the 2025–2026 normal.")
 }
