@@ -32,3 +32,28 @@ test "two years of temperatures aren't called a century's normal" {
   tab.click("Use these readings")
   expect tab.has_text(css(".details"), "1.0 °C above the 2025–2026 normal.")
 }
+
+test "each normal is named by the years of its own readings, within the chosen ones" {
+  tab = open_tab("/")
+  paste(tab, """
+    1990-07-01,,,3
+    1992-07-01,20,,3
+    1995-07-01,20,10,3
+    2010-07-01,20,10,3
+    2015-07-01,,10,
+    2026-07-01,20,10,3
+    """)
+  tab.click("Use these readings")
+  for (measure, whole, standard) in [
+    ("Temperature", "1995–2026", "1995–2010"),
+    ("Daytime highs", "1992–2026", "1992–2010"),
+    ("Night lows", "1995–2026", "1995–2015"),
+    ("Rain", "1990–2026", "1992–2010"),
+  ] {
+    tab.click(css("[role=tab]", showing: measure))
+    tab.type("Normal is", "1991–2020")
+    expect tab.has_text(css(".details"), "the {standard} normal")
+    tab.type("Normal is", "1990–2026")
+    expect tab.has_text(css(".details"), "the {whole} normal")
+  }
+}
