@@ -53,6 +53,24 @@ pub fn Series.during(self, span: Span) -> [Reading?] {
   @readings[@position(span.first)..@position(span.last + 1)]
 }
 
+// Returns the part of a span from its first reading to its last.
+pub fn Series.measured_part(self, span: Span) -> Span? {
+  claim if result is some(part) {
+    span.covers(part) and @on(part.first) is not none and @on(part.last) is not none
+  }
+
+  claim every day in span.first..=span.last {
+    if @on(day) is not none { result is some(part) and part.has(day) }
+  }
+
+  var found: Span? = none
+  for day in span.first..span.last + 1 {
+    if @on(day) is not none { found = Span { first: found?.first else day, last: day } }
+  }
+
+  found
+}
+
 pub spec fn Series.sum_over(self, first: Day, last: Day) -> Int {
   range_list(first, last + 1).sum(day => @on(day) else 0)
 }

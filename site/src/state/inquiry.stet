@@ -27,11 +27,14 @@ pub live baseline = @standard_baseline else source.station.span
 pub live normals = Normals(source.station, @baseline)
 pub live normal = @normals.figure(@measure, @selection)
 
+// One instrument may have been read for fewer years than another.
+live measured_baseline = source.station.series(@measure).measured_part(@baseline) else @baseline
+
 pub live ranking = ranking_by(@measure)
 
 pub live finding = answer(
   source.station,
-  Question { selection: @selection, measure: @measure, normal: @normal, baseline: @baseline },
+  Question { selection: @selection, measure: @measure, normal: @normal, baseline: @measured_baseline },
   @ranking,
 )
 
