@@ -11,11 +11,16 @@ const high_words = "high tmax tx max maximum maxt maxtemp tempmax maxtemperature
 const low_words = "low tmin tn min minimum mint mintemp tempmin mintemperature"
 const precipitation_words = "prcp precip precipitation pcpn rr"
 
+const celsius_words = "c oc degc tempc temperaturec celsius centigrade"
+const fahrenheit_words = "f degf tempf temperaturef fahrenheit"
+const millimeter_words = "mm millimeter millimeters millimetre millimetres"
+const inch_words = "ins inch inches"
+
 // All sorts of things have a "max", or are about rain without being the day's total. So a reading's
 // name can have only these other words. "Température" falls into two, at its accent.
 const plain_words = "of in daily day h hr hour observed obs tenths whole"
-const temperature_words = "t temp temperature temperatur temperatura rature m air outdoor outside daytime night overnight deg degree degrees c degc tempc temperaturec celsius f degf tempf temperaturef fahrenheit"
-const rain_words = "rain rainfall total sum amount amt gauge mm millimeters millimetres inch inches"
+const temperature_words = "t temp temps temperature temperatures temperatur temperatura rature m air outdoor outside daytime night overnight deg degree degrees {celsius_words} {fahrenheit_words}"
+const rain_words = "rain rainfall total sum amount amt gauge {millimeter_words} {inch_words}"
 
 // It's none unless the row names a date and at least one kind of reading.
 pub fn from_header(row: [Text]) -> Columns? {
@@ -56,10 +61,11 @@ fn reading_column(row: [Text], words: Str, other_words: Str) -> Int? {
 // Whether a column's name, or the units below it, show that it isn't written in this notation.
 pub fn names_other_units(label: Str, notation: Notation) -> Bool {
   name = label.replace("℃", " c").replace("℉", " f").replace("in/", "inches ")
+
+  // A bare 0.1 is a figure, in a line of totals.
   if words_in(name).is_empty() { return false }
-  is_metric = has_any(name, "c degc tempc temperaturec celsius mm millimeters millimetres")
-  is_us = has_any(name, "f degf tempf temperaturef fahrenheit inch inches")
-    or words_in(name).last() == "in"
+  is_metric = has_any(name, "{celsius_words} {millimeter_words}")
+  is_us = has_any(name, "{fahrenheit_words} {inch_words}") or words_in(name).last() == "in"
   is_in_tenths = has_any(name, "tenths") or name.contains("0.1")
   if has_any(name, "cm hundredths") or name.contains("0.01") { return true }
   match notation {

@@ -65,6 +65,7 @@ test "a high goes by many names" {
   name = each(
     "High (°F)",
     "Daily max",
+    "Max temps (oC)",
     "T_max",
     "TMAX (whole degrees)",
     "MaxTemperature",

@@ -171,21 +171,20 @@ fn csv_rows(text: Str) -> List<Row> {
     csv.repair(text, separator, csv.Leniency { quotes: :allow_bare, trim_around_quotes: true })
   var reader = csv.reader(repaired, separator), rows = List<Row>()
   while (reader.next() catch _ { fail Refusal.broken_quotes }) {
-    // A quoted note may have a line break, but a cell with a whole row's separators has swallowed a
-    // row.
-    width = reader.row.size
-    if reader.row.any(
-      cell => cell.has('\n') and 1 < width <= 1 + cell.bytes.count(byte => byte == separator)
-    ) {
-      fail Refusal.broken_quotes
-    }
-
+    if has_swallowed_row(reader.row, separator) { fail Refusal.broken_quotes }
     if reader.row.any(cell => not cell.is_blank()) {
       rows.push(Row { line: reader.line, cells: reader.row })
     }
   }
 
   rows
+}
+
+// A quoted note may have a line break, but not a whole row's separators as well.
+fn has_swallowed_row(cells: [Text], separator: csv.Separator) -> Bool {
+  cells.size > 1 and cells.any(cell => {
+    cell.has('\n') and cell.bytes.count(byte => byte == separator) >= cells.size - 1
+  })
 }
 
 // Removes the header, and any title or notes above it. A dated line up there stays, to be reported.
