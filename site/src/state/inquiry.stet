@@ -34,7 +34,12 @@ pub live ranking = ranking_by(@measure)
 
 pub live finding = answer(
   source.station,
-  Question { selection: @selection, measure: @measure, normal: @normal, baseline: @measured_baseline },
+  Question {
+    selection: @selection,
+    measure: @measure,
+    normal: @normal,
+    baseline: @measured_baseline,
+  },
   @ranking,
 )
 
