@@ -115,3 +115,16 @@ test "after a reload, each reading is under its own date, and each doubtful one 
     "10 Jun 2025, 85.0 °F, 61.0 °F, 0.25 in",
   ]
 }
+
+test "a valley and a peak are refused by name, and the kept station is untouched" {
+  tab = open_tab("/")
+  paste(tab, "2024-07-01,20,10,3")
+  tab.click("Use these readings")
+  paste(tab, "STATION,DATE,TMAX,TMIN\nVALLEY,2025-07-01,35,20\nPEAK,2026-07-01,15,5")
+  expect tab.is_disabled("Use these readings")
+  expect tab.texts(css(".paste .alert")) == [
+    "This table has more than one station, starting with “VALLEY” and “PEAK”. Keep one station’s lines, or remove the “STATION” column if it’s one station that moved.",
+  ]
+  tab.reload()
+  expect tab.texts(css(".headline")) == ["1 Jul 2024 has no other year to be ranked against"]
+}
