@@ -334,3 +334,53 @@ test "a date that's given several times is kept only if every line agrees" (
     expect sheet.days[1 + at].rain == expected
   }
 }
+
+// Each is a column's name, and whether it says which station a line is from.
+const labelings: List<(Text, Bool)> = [
+  ("Station", true),
+  (" STATION ID ", true),
+  ("Station Name", true),
+  ("staid", true),
+  ("Climate ID", true),
+  ("Station number", true),
+  ("Bureau of Meteorology Station Number", true),
+  ("Station pressure", false),
+  ("Station number of gauges", false),
+  ("Name", false),
+]
+
+// These are ways to write no station, one station and another.
+const spellings: List<List<Text>> = [
+  ["", " ", "\u{a0}"],
+  ["Québec", "QUÉBEC", " québec\u{a0}"],
+  ["Québec 2", "QUÉBEC 2 ", "québec 2"],
+]
+
+test "a table is refused exactly when its usable lines are from two stations" (seed: Int) {
+  var rng = random.new(seed), order: List<Int> = [0, 1, 2, 3]
+  rng.shuffle(edit order)
+  labels = List.filled_by(2, _ => copy labelings[rng.below(labelings.size)])
+  var rows: List<List<Text>> = [[labels[0].0, labels[1].0, "date", "rain"]]
+  var seen = Set<(Int, Int)>(), usable = 0
+  for number in 0..=rng.below(8) {
+    is_usable = number == 0 or rng.chance(0.7)
+    var cells = List<Text>()
+    for column in 0..2 {
+      station = [0, 1, 1, 2][rng.below(4)]
+      cells.push(spellings[station][rng.below(3)])
+      if is_usable and labels[column].1 { seen.add((column, station)) }
+    }
+
+    date: Text = if is_usable { "{date_of(number)}" } else { ["Total", "2099-01-01"][rng.below(2)] }
+    rows.insert(1 + rng.below(rows.size), cells + [date, "3"])
+    if is_usable { usable += 1 }
+  }
+
+  text = rows.map(cells => order.map(at => copy cells[at]).join(",")).join("\n")
+  if [0, 1].any(column => seen.has((column, 1)) and seen.has((column, 2))) {
+    expect read_sheet(text, :metric, day("2027-01-08")) fails _
+  } else {
+    sheet = read_sheet(text, :metric, day("2027-01-08"))
+    expect sheet.days.count(it => it.rain == 30) == usable
+  }
+}
