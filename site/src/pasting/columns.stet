@@ -1,4 +1,5 @@
 // Works out which of a table's columns hold what, from the names that weather services give them.
+import unicode
 import ./cells { Notation }
 
 pub type DateColumns = whole(Int) | split(year: Int, month: Int, day: Int)
@@ -21,6 +22,8 @@ const inch_words = "ins inch inches"
 const plain_words = "of in daily day h hr hour observed obs tenths whole"
 const temperature_words = "t temp temps temperature temperatures temperatur temperatura rature m air outdoor outside daytime night overnight deg degree degrees {celsius_words} {fahrenheit_words}"
 const rain_words = "rain rainfall total sum amount amt gauge {millimeter_words} {inch_words}"
+
+const station_names: List<Text> = ["station", "station id", "station name", "staid", "climate id"]
 
 // It's none unless the row names a date and at least one kind of reading.
 pub fn from_header(row: [Text]) -> Columns? {
@@ -46,6 +49,16 @@ pub fn date_columns(row: [Text]) -> DateColumns? {
 
   dated = row.find_where(name => has_any(name, "date datum datetime"))
   :whole(dated else column_called(row, "day") else try column_called(row, "time"))
+}
+
+// Returns each column that says which station a row is from.
+pub fn station_columns(header: [Text]) -> List<Int> {
+  var found = List<Int>()
+  for at, name in header.map(unicode.name_key) {
+    if station_names.has(name) or name.ends_with("station number") { found.push(at) }
+  }
+
+  found
 }
 
 fn column_called(row: [Text], wanted: Str) -> Int? {

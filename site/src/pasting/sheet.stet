@@ -1,23 +1,39 @@
 // Turns pasted text into a station's days. Nothing is filled in or repaired: whatever is doubtful
 // becomes a missing reading, and is reported.
 import csv
+import unicode
 import ../rules/calendar { Day, year_of }
 import ../rules/station { Temperature, Weather }
 import ../rules/units { Quantity }
 import ./cells { DateOrder, Notation, date_order, looks_like_date, read_cell, read_day }
-import ./columns { Columns, cell_at, date_columns, from_header, names_other_units, without_header }
+import ./columns {
+  Columns, cell_at, date_columns, from_header, names_other_units, station_columns, without_header,
+}
 import ./flags { Flag, flags_in, is_flagged }
 
 // The oldest daily records begin in the 1700s, so an earlier year is a slip.
 const earliest_year = 1700
 const most_lines_before_header = 60
 
-pub table Refusal | message: Str {
-  unknown_columns | "The columns aren’t clear. Put a line such as “date, high, low, rain” at the top."
-  unclear_dates   | "These dates could be day-first or month-first. Write them as 2026-07-04."
-  no_readings     | "No line has a reading, a past date such as 2026-07-04, and a cell for each column."
-  other_units     | "A column names other units than these. Change “Written in”, or convert the table if it mixes them."
-  broken_quotes   | "This isn’t a table that can be read. Look for a quotation mark that isn’t closed on its line."
+pub type Refusal =
+  | unknown_columns
+  | unclear_dates
+  | no_readings
+  | other_units
+  | broken_quotes
+  | two_stations(column: Text, first: Text, second: Text)
+
+pub fn Refusal.message(self) -> Text {
+  match self {
+    :unknown_columns =>
+      "The columns aren’t clear. Put a line such as “date, high, low, rain” at the top."
+    :unclear_dates => "These dates could be day-first or month-first. Write them as 2026-07-04."
+    :no_readings =>
+      "No line has a reading, a past date such as 2026-07-04, and a cell for each column."
+    :other_units => "A column names other units than these. Change “Written in”, or convert the table if it mixes them."
+    :broken_quotes => "This isn’t a table that can be read. Look for a quotation mark that isn’t closed on its line."
+    :two_stations(column, first, second) => "This table has more than one station, starting with “{first}” and “{second}”. Keep one station’s lines, or remove the “{column}” column if it’s one station that moved."
+  }
 }
 
 pub data Problem { line: Int, message: Text }
@@ -38,12 +54,18 @@ type Row { line: Int, cells: List<Text>, is_stray: Bool = false }
 type Layout {
   columns: Columns,
   flags: List<Flag>,
+  stations: List<Int>,
   width: Int,
   fewest_cells: Int,
   notation: Notation,
   order: DateOrder,
   today: Day,
 }
+
+type Usability = usable(Day) | unusable(reason: Text)
+
+// These are the first rows of the first two stations in a column.
+type Change { column: Int, from: Row, to: Row }
 
 type Reader { layout: Layout, days: Map<Day, Weather> = Map(), problems: List<Problem> = [] }
 
@@ -72,7 +94,9 @@ pub fn read_sheet(text: Str, notation: Notation, today: Day) -> Sheet fails Refu
   order = date_order(dates) else fail Refusal.unclear_dates
 
   flags = flags_in(header, columns.readings())
-  layout = Layout { columns, flags, width, fewest_cells, notation, order, today }
+  stations = station_columns(header)
+  layout = Layout { columns, flags, stations, width, fewest_cells, notation, order, today }
+  if two_stations(rows, layout, header) is some(refusal) { fail refusal }
   sheet_of(rows, layout, header) else fail Refusal.no_readings
 }
 
@@ -117,9 +141,25 @@ spec fn Layout.agree(self, rows: [Row], day: Day, weather: Weather) -> Bool {
   }
 }
 
+// No station column tells any two of the usable rows apart.
+spec fn Layout.has_one_station(self, rows: [Row]) -> Bool {
+  every column in @stations {
+    every one in rows {
+      every other in rows {
+        if @day_of(one) is not none and @day_of(other) is not none {
+          one.station(column) == ""
+            or other.station(column) == ""
+            or one.station(column) == other.station(column)
+        }
+      }
+    }
+  }
+}
+
 pub spec fn Sheet.on(self, day: Day) -> Weather { @days.get(day - @first) else Weather {} }
 
 fn sheet_of(rows: [Row], layout: Layout, header: [Text]) -> Sheet? {
+  proved require layout.has_one_station(rows)
   claim every day: Day {
     layout.settles(rows, day, if result is some(sheet) { sheet.on(day) } else { Weather {} })
   }
@@ -148,6 +188,31 @@ fn sheet_of(rows: [Row], layout: Layout, header: [Text]) -> Sheet? {
   (first, days) = try in_order(reader.days)
   Sheet { first, days, header, columns: layout.columns, problems: reader.problems }
 }
+
+// Of several station columns, it goes by the one that changes first.
+fn two_stations(rows: [Row], layout: Layout, header: [Text]) -> Refusal? {
+  claim (result is none) == layout.has_one_station(rows)
+
+  changes = layout.stations.filter_map(column => first_change(rows, layout, column))
+  Change { column, from, to } = try changes.min_by(change => change.to.line)
+  :two_stations(
+    unicode.trim(cell_at(header, column)),
+    unicode.trim(cell_at(from.cells, column)),
+    unicode.trim(cell_at(to.cells, column)),
+  )
+}
+
+fn first_change(rows: [Row], layout: Layout, column: Int) -> Change? {
+  from = try rows.first_where(row => row.station(column) != "" and layout.judge(row) is :usable(_))
+  known = ["", from.station(column)]
+  to = try rows.first_where(
+    row => not known.has(row.station(column)) and layout.judge(row) is :usable(_)
+  )
+  Change { column, from, to }
+}
+
+// It ignores case and surrounding spaces, so it's empty for a blank cell.
+fn Row.station(self, column: Int) -> Text { unicode.name_key(cell_at(@cells, column)) }
 
 // It goes by most of the lines, since a title may have a comma.
 fn is_split_by_spaces(text: Str) -> Bool {
@@ -266,6 +331,23 @@ fn usual_width(rows: [Row]) -> Int {
 
 fn Row.fits(self, fewest_cells: Int, width: Int) -> Bool { fewest_cells <= @cells.size <= width }
 
+fn Layout.judge(self, row: Row) -> Usability {
+  claim if result is :usable(own) { @day_of(row) == own } else { @day_of(row) is none }
+
+  if row.is_stray {
+    return :unusable("It’s in another table, whose columns may differ.")
+  }
+
+  if not row.fits(@fewest_cells, @width) {
+    return :unusable("It should have {@width} cells, but has {row.cells.size}.")
+  }
+
+  day = read_day(@columns.date_in(row.cells), @order) else return :unusable("It has no valid date.")
+  if day > @today { return :unusable("Its date is in the future.") }
+  if year_of(day) < earliest_year { return :unusable("Its date is before {earliest_year}.") }
+  :usable(day)
+}
+
 fn Reader.report(edit self, row: Row, message: Str) {
   @problems.push(Problem { line: row.line, message })
 }
@@ -285,18 +367,11 @@ fn Reader.add(edit self, row: Row) {
       }
   }
 
-  if row.is_stray {
-    return @report(row, "It’s in another table, whose columns may differ.")
+  day = match @layout.judge(row) {
+    :usable(own) => own
+    :unusable(reason) => return @report(row, reason)
   }
 
-  if not row.fits(@layout.fewest_cells, @layout.width) {
-    return @report(row, "It should have {@layout.width} cells, but has {row.cells.size}.")
-  }
-
-  day = read_day(@layout.columns.date_in(row.cells), @layout.order)
-    else return @report(row, "It has no valid date.")
-  if day > @layout.today { return @report(row, "Its date is in the future.") }
-  if year_of(day) < earliest_year { return @report(row, "Its date is before {earliest_year}.") }
   weather = @weather_in(row)
   if @days.get(day) is some(earlier) and earlier != weather {
     @report(row, "It disagrees with another line for the same date, so neither is used.")

@@ -63,6 +63,31 @@ test "a column that's just called a flag is about the one before it" {
   expect pasted("date,rain,flag,high\n2026-07-01,0,M,20").days == [Weather { high: 200 }]
 }
 
+test "the first two stations are named, from the column that tells them apart" {
+  expect pasted("""
+    \u{feff}Station name,Climate ID,date,rain
+    Ames,,2026-07-01,1
+    Ames, 71 ,2026-07-02,1
+    Ames,72,2026-07-03,1
+    Boone,73,2026-07-04,1
+    """) fails Refusal.two_stations("Climate ID", "71", "72")
+}
+
+test "two downloads that are pasted together have to be of one station" {
+  first = "\u{feff}STAID,date,rain\n7,2026-07-01,1\n"
+  expect pasted("{first}\u{feff}STAID,date,rain\n7,2026-07-02,1").days.size == 2
+  expect pasted("{first}\u{feff}STAID,date,rain\n8,2026-07-02,1") fails Refusal.two_stations(
+    "STAID",
+    "7",
+    "8",
+  )
+}
+
+test "a line that's shifted, or is in another table, names no station" {
+  other = each("Boone,2026-07-02", "Station,date,snow\nBoone,2026-07-02,0")
+  expect pasted("Station,date,rain\nAmes,2026-07-01,1\n{other}").days == [Weather { rain: 10 }]
+}
+
 test "two ditto marks don't give one day the next day's rain" {
   expect pasted(
     "date,high,rain\n2026-07-01,20,1\n2026-07-02,\",50\n2026-07-03,\",0"

@@ -61,7 +61,7 @@ pub view PasteDialog(edit draft: Draft, on.accept: Pasted, on.close) {
       </div>
       match @attempt {
         :empty => {}
-        :refused(refusal) => <p class="alert danger" role="alert">{refusal.message}</p>
+        :refused(refusal) => <p class="alert danger" role="alert">{refusal.message()}</p>
         :understood(understood) => <Preview sheet={understood} notation={@notation}/>
       }
       <footer>
