@@ -26,6 +26,31 @@ test "pasted readings open on the month so far, ranked four ways" {
   expect copied.ends_with("Missing days keep 2022 and 2023 out of the ranking.")
 }
 
+test "an answer with a gap of its own says so, on the page and when it's copied" {
+  var text = "date,high,low"
+  for (year, high) in [(2024, 20), (2025, 22), (2026, 24)] {
+    for day in 1..=31 {
+      text.add(
+        "\n{year}-07-{day},{high},{if year == 2026 and 10 <= day <= 12 { "" } else { "10" }}"
+      )
+    }
+  }
+
+  tab = open_tab("/")
+  paste(tab, text)
+  tab.click("Use these readings")
+  headline = "July 2026 was the warmest of 3 years"
+  details = "The mean temperature was 17.0 °C, which is 1.0 °C above the 2024–2026 normal. Readings are missing for 3 of its 31 days. No earlier year in the ranking was warmer."
+  expect tab.texts(css(".headline, .details")) == [headline, details]
+  tab.click("Copy this")
+  expect tab.copied() == "My station: {headline}. {details}"
+
+  tab.click(css("[role=tab]", showing: "Daytime highs"))
+  expect tab.texts(css(".details")) == [
+    "The average high was 24.0 °C, which is 2.0 °C above the 2024–2026 normal. No earlier year in the ranking was warmer.",
+  ]
+}
+
 test "two years of temperatures aren't called a century's normal" {
   tab = open_tab("/")
   paste(tab, "1927-07-01,,,3\n2025-07-01,20,10,3\n2026-07-01,22,12,3")
