@@ -82,6 +82,12 @@ pub fn answer(station: Station, question: Question, ranking: Ranking) -> Finding
     years.any(year => year.figure > it.figure)
   }
 
+  // No figure that rests on a gap is given without the gap's size.
+  claim if selected is some(it) and it.missing > 0 {
+    result.details.get(1)
+      == "Readings are missing for {it.missing.with_commas()} of its {question.selection.days().with_commas()} days."
+  }
+
   own = ranking.find(question.selection) else return too_patchy(station, question, ranking)
   var details: List<Text> = [figure_sentence(station.units, question, own.figure)]
   if ranking.ranked.size == 1 {

@@ -1,6 +1,6 @@
 import random
 import ../rules/examples { dates, mild, mild_station, only }
-import ../rules/ranking { rank }
+import ../rules/ranking { Tolerance, rank }
 import ../rules/station { Weather }
 
 fn ask(date: Str, measure: Measure, normal: Int?) -> Finding {
@@ -130,6 +130,42 @@ test "what's said of other years is true of those that are left out too" (
     expect found.details.any(it => it.contains("{2001 + at}") and it.contains("more rain"))
       == (found.leaning == :wet and readings[at] > readings[11])
   }
+}
+
+test "an answer counts the missing days of its own dates and measure, if there are any" (
+  seed: Int,
+  measure: Measure,
+  tolerance: Tolerance,
+) {
+  var rng = random.new(seed), changes = List<(Span, Weather)>(), missing = 0
+  record = dates("2001-01-01", "{2001 + rng.below(3)}-12-31")
+  selection = Span { first: record.first + 5, last: record.first + 6 + rng.below(90) }
+  for day in record.first..=selection.last + 5 {
+    (no_high, no_low, no_rain) = (rng.chance(0.04), rng.chance(0.04), rng.chance(0.02))
+    changes.push(
+      (
+        Span.between(day, day),
+        Weather {
+          high: if no_high { none } else { 200 },
+          low: if no_low { none } else { 100 },
+          rain: if no_rain { none } else { 20 },
+        },
+      )
+    )
+    if selection.has(day) and [no_high or no_low, no_high, no_low, no_rain][Int(measure)] {
+      missing += 1
+    }
+  }
+
+  station = mild_station(record, changes)
+  question = Question { selection, measure, normal: none, baseline: record }
+  said = answer(station, question, rank(station, measure, tolerance, selection)).details
+  expect said.filter(it => it.contains("missing for")).join(" ")
+    == if missing == 0 {
+      ""
+    } else {
+      "Readings are missing for {missing} of its {selection.days()} days."
+    }
 }
 
 fn ask_about_mild_years(selection: Span) -> Finding {
