@@ -90,6 +90,10 @@ pub fn answer(station: Station, question: Question, ranking: Ranking) -> Finding
 
   own = ranking.find(question.selection) else return too_patchy(station, question, ranking)
   var details: List<Text> = [figure_sentence(station.units, question, own.figure)]
+  if own.missing > 0 {
+    details.push(missing_sentence(own.missing, question.selection))
+  }
+
   if ranking.ranked.size == 1 {
     headline = "{span_text(question.selection)} has no other year to be ranked against"
     return Finding { headline, details: details + left_out_sentences(ranking, question.selection) }
@@ -111,12 +115,11 @@ pub fn answer(station: Station, question: Question, ranking: Ranking) -> Finding
 
 fn too_patchy(station: Station, question: Question, ranking: Ranking) -> Finding {
   tally = station.series(question.measure).tally(question.selection)
-  days = question.selection.days()
   var details: List<Text> = [
-    if days == 1 {
+    if question.selection.days() == 1 {
       "A reading is missing for that day."
     } else {
-      "Readings are missing for {tally.missing.with_commas()} of its {days.with_commas()} days."
+      missing_sentence(tally.missing, question.selection)
     },
   ]
   if question.measure == :rain and tally.sum > 0 {
@@ -169,6 +172,10 @@ fn figure_sentence(units: Units, question: Question, figure: Int) -> Text {
   if figure == normal { return "{opening}, the same as {the_normal}." }
   side = if figure > normal { "above" } else { "below" }
   "{opening}, which is {units.show(quantity, (figure - normal).abs())} {side} {the_normal}."
+}
+
+fn missing_sentence(missing: Int, selection: Span) -> Text {
+  "Readings are missing for {missing.with_commas()} of its {selection.days().with_commas()} days."
 }
 
 fn tie_sentence(ranking: Ranking, own: Ranked) -> Text {
