@@ -128,3 +128,24 @@ test "a valley and a peak are refused by name, and the kept station is untouched
   tab.reload()
   expect tab.texts(css(".headline")) == ["1 Jul 2024 has no other year to be ranked against"]
 }
+
+test "two days' rain isn't ranked as one day's, and breaks no record" {
+  tab = open_tab("/")
+  paste(tab, """
+    Year,Month,Day,Rainfall amount (millimetres),Period over which rainfall was measured (days)
+    2025,7,3,20,1
+    2026,7,1,0,
+    2026,7,2,,
+    2026,7,3,30,2
+    2026,7,4,5,1
+    """)
+  expect tab.texts(css(".problems li")) == ["Line 5: 30 isn’t marked as one day’s reading."]
+  expect tab.texts(css(".preview li"))[2]
+    == "Rain: 0.0 to 20.0 mm, from “Rainfall amount (millimetres)”, with 364 missing"
+  tab.click("Use these readings")
+  tab.type("From", "2026-07-03")
+  tab.type("To", "2026-07-03")
+  expect tab.texts(css(".measures [aria-selected=true] .name")) == ["Rain"]
+  expect tab.texts(css(".headline")) == ["3 Jul 2026 can’t be ranked"]
+  expect tab.texts(css(".tally")) == ["0 broken and 0 tied, 3 Jul 2026"]
+}
