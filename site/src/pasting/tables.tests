@@ -310,6 +310,52 @@ test "a doubtful flag costs its own reading, and no other" (seed: Int) {
   expect sheet.days == expected and sheet.problems.size == lost
 }
 
+const period_names: List<Text> = [
+  "Days of accumulation of maximum temperature",
+  "Days of accumulation of minimum temperature",
+  "Period over which rainfall was measured (days)",
+]
+
+const one_day: List<Text> = ["", " ", "1", " 1 ", "1.0"]
+
+const other_periods: List<Text> = [
+  "2", "10", "11", "31", "0", "-1", "0.5", "1.5", "1+", "two", "NA",
+]
+
+test "a period that isn't one day costs its own reading, and no other" (seed: Int) {
+  var rng = random.new(seed), order: List<Int> = [0, 1, 2, 3, 4, 5]
+  rng.shuffle(edit order)
+
+  // A table may lack a reading's column, or its period's.
+  order.truncate(4 + rng.below(3))
+  names: List<Text> = ["Maximum temperature", "Minimum temperature", "Rainfall amount"]
+  header = names
+    + period_names.map(name => if rng.chance(0.3) { " {name.upper_ascii()} " } else { "{name}" })
+  var text = "date,{order.map(at => copy header[at]).join(",")}"
+  var expected = List<Weather>(), reported = List<Int>()
+  for number in 0..20 {
+    (rain, tenths) = [("0", 0), ("T", 0), ("30", 300)][rng.below(3)]
+    var cells: List<Text> = ["20", "10", rain], readings: List<Int?> = [200, 100, tenths]
+    for at in 0..3 {
+      is_other = 0 < number < 19 and rng.chance(0.3)
+      periods = if is_other { other_periods } else { one_day }
+      cells.push(periods[rng.below(periods.size)])
+      if not order.has(at) {
+        readings[at] = none
+      } else if is_other and order.has(at + 3) {
+        readings[at] = none
+        reported.push(number + 2)
+      }
+    }
+
+    text.add("\n{date_of(number)},{order.map(at => copy cells[at]).join(",")}")
+    expected.push(Weather { high: readings[0], low: readings[1], rain: readings[2] })
+  }
+
+  sheet = read_sheet(text, :metric, day("2027-01-08"))
+  expect sheet.days == expected and sheet.problems.map(problem => problem.line) == reported
+}
+
 type Entry = dry | wet | blank | unreadable
 
 test "a date that's given several times is kept only if every line agrees" (
