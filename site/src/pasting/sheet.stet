@@ -9,7 +9,7 @@ import ./cells { DateOrder, Notation, date_order, looks_like_date, read_cell, re
 import ./columns {
   Columns, cell_at, date_columns, from_header, names_other_units, station_columns, without_header,
 }
-import ./flags { Flag, flags_in, is_flagged }
+import ./flags { Flag, flags_in, objection }
 
 // The oldest daily records begin in the 1700s, so an earlier year is a slip.
 const earliest_year = 1700
@@ -93,7 +93,7 @@ pub fn read_sheet(text: Str, notation: Notation, today: Day) -> Sheet fails Refu
 
   order = date_order(dates) else fail Refusal.unclear_dates
 
-  flags = flags_in(header, columns.readings())
+  flags = flags_in(header, columns)
   stations = station_columns(header)
   layout = Layout { columns, flags, stations, width, fewest_cells, notation, order, today }
   if two_stations(rows, layout, header) is some(refusal) { fail refusal }
@@ -111,7 +111,7 @@ spec fn Layout.day_of(self, row: Row) -> Day? {
 }
 
 spec fn Layout.reading_of(self, row: Row, column: Int?, quantity: Quantity) -> Int? {
-  if is_flagged(@flags, row.cells, column) { return none }
+  if objection(@flags, row.cells, column) is not none { return none }
   cell = read_cell(cell_at(row.cells, column).trim(), quantity, @notation)
   if cell is :reading(reading) { reading } else { none }
 }
@@ -398,8 +398,8 @@ fn Reader.weather_in(edit self, row: Row) -> Weather {
 fn Reader.reading_in(edit self, row: Row, column: Int?, quantity: Quantity) -> Int? {
   cell = cell_at(row.cells, column).trim()
   match read_cell(cell, quantity, @layout.notation) {
-    :reading(_) if is_flagged(@layout.flags, row.cells, column) =>
-      @report(row, "{cell.first_bytes(20)} is flagged as missing or doubtful.")
+    :reading(_) if objection(@layout.flags, row.cells, column) is some(ending) =>
+      @report(row, "{cell.first_bytes(20)} {ending}")
     :reading(reading) => return reading
     :blank => {}
     :unreadable => @report(row, "“{cell.first_bytes(20)}” isn’t a number.")

@@ -63,6 +63,11 @@ test "a column that's just called a flag is about the one before it" {
   expect pasted("date,rain,flag,high\n2026-07-01,0,M,20").days == [Weather { high: 200 }]
 }
 
+test "a high for several days doesn't discredit the line's low" {
+  sheet = pasted("date,high,low,Days of accumulation of maximum temperature\n2026-07-01,5,10,3")
+  expect sheet.days == [Weather { low: 100 }] and sheet.problems.size == 1
+}
+
 test "the first two stations are named, from the column that tells them apart" {
   expect pasted("""
     \u{feff}Station name,Climate ID,date,rain
