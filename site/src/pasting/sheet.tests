@@ -59,6 +59,15 @@ test "a zero that the weather service flags as missing isn't a dry day" {
   expect sheet.problems == [Problem { line: 3, message: "0.0 is flagged as missing or doubtful." }]
 }
 
+test "999 mm and 99.99 mm are reported as marks, but 99.9 mm is rain" {
+  sheet = pasted("date,rain\n2026-07-01,0\n2026-07-02,999\n2026-07-03,99.99\n2026-07-04,99.9")
+  expect sheet.days == [Weather { rain: 0 }, Weather {}, Weather {}, Weather { rain: 999 }]
+  expect sheet.problems == [
+    Problem { line: 3, message: "999 is probably a mark for a missing reading." },
+    Problem { line: 4, message: "99.99 is probably a mark for a missing reading." },
+  ]
+}
+
 test "a column that's just called a flag is about the one before it" {
   expect pasted("date,rain,flag,high\n2026-07-01,0,M,20").days == [Weather { high: 200 }]
 }
