@@ -70,6 +70,22 @@ test "a count of tenths is itself or is refused, however its thousands are marke
   }
 }
 
+test "each depth up to 2,000 mm is rain, except 999 and 99.99, however it's written" {
+  (opening, point, ending) = each(("", ".", ""), ("", ",", ""), (" +0", ".", "00 "))
+  for hundredths in 0..=200_000 {
+    cell = "{opening}{hundredths / 100}{point}{(hundredths % 100).zero_pad(2)}{ending}"
+    found = read_cell(cell, :rain, :metric)
+    expect found != :blank and (found is :reading(_)) == (hundredths is not 99_900 | 9999)
+  }
+}
+
+test "nines are readings in other units" {
+  expect read_cell("999", :rain, :tenths) == :reading(999)
+  expect read_cell("9990", :rain, :tenths) == :reading(9990)
+  expect read_cell("9.99", :rain, :us) == :reading(999)
+  expect read_cell("99.99", :temperature, :us) == :reading(1000)
+}
+
 test "a cell with two dates is no day" (first: i16, length: u8) {
   (from, to) = (date_of(first), date_of(Int(first) + 1 + length))
   (one, other) = each(
