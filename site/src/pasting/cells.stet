@@ -9,13 +9,16 @@ pub table Notation | label: Str                                   | units: Units
   tenths           | "Tenths of °C and of millimeters (raw GHCN)" | :metric
 }
 
-pub type Cell = reading(Int) | blank | unreadable | impossible
+pub type Cell = reading(Int) | blank | unreadable | impossible | likely_mark
 
 // The order of a date that ends with its year.
 pub type DateOrder = day_first | month_first
 
 const blank_words: List<Text> = ["", "m", "na", "n/a", "nan", "null", "-", "--", "---", "*"]
 const blank_numbers = [-9999.0, -999.9, -999.0, -99.99, -99.9, 999.9, 9999.0, 9999.9]
+
+// So many millimeters can fall in a day, but these are far likelier to mark a missing one.
+const likely_marks = [99.99, 999.0]
 
 // These are a little beyond the world's records, in a reading's own steps.
 table possible_range(units: Units, quantity: Quantity) -> (Int, Int) {
@@ -36,6 +39,7 @@ pub fn read_cell(cell: Str, quantity: Quantity, notation: Notation) -> Cell {
 
   // In tenths, −99 is just a cold night.
   if blank_numbers.has(number) or (number == -99.0 and notation != :tenths) { return :blank }
+  if quantity == :rain and notation == :metric and likely_marks.has(number) { return :likely_mark }
   steps = if notation == :tenths { 1 } else { notation.units.steps(quantity) }
 
   // Rounding would pass these off as readings, and often as a dry day.

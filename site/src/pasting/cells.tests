@@ -70,12 +70,16 @@ test "a count of tenths is itself or is refused, however its thousands are marke
   }
 }
 
-test "each depth up to 2,000 mm is rain, except 999 and 99.99, however it's written" {
+test "each depth up to 2,000 mm is rain, except 99.99, 999 and 999.9, however it's written" {
   (opening, point, ending) = each(("", ".", ""), ("", ",", ""), (" +0", ".", "00 "))
   for hundredths in 0..=200_000 {
     cell = "{opening}{hundredths / 100}{point}{(hundredths % 100).zero_pad(2)}{ending}"
     found = read_cell(cell, :rain, :metric)
-    expect found != :blank and (found is :reading(_)) == (hundredths is not 99_900 | 9999)
+    match hundredths {
+      9999 | 99_900 => expect found == :likely_mark
+      99_990 => expect found == :blank
+      else => expect found is :reading(_)
+    }
   }
 }
 

@@ -404,6 +404,7 @@ fn Reader.reading_in(edit self, row: Row, column: Int?, quantity: Quantity) -> I
     :blank => {}
     :unreadable => @report(row, "“{cell.first_bytes(20)}” isn’t a number.")
     :impossible => @report(row, "{cell.first_bytes(20)} isn’t possible in these units.")
+    :likely_mark => @report(row, "{cell.first_bytes(20)} is probably a mark for a missing reading.")
   }
 
   none
