@@ -102,6 +102,11 @@ fn day_from(parts: (Int, Int, Int), order: DateOrder) -> Day? {
   if order == :day_first { day_on(three, two, one) } else { day_on(three, one, two) }
 }
 
+// Whether a date can be read in this order alone.
+pub fn needs_order(cell: Str, order: DateOrder) -> Bool {
+  DateOrder.all.all(tried => (read_day(cell, tried) is not none) == (tried == order))
+}
+
 // Whether some date can be read in this order alone.
 spec fn is_needed(cells: [Text], order: DateOrder) -> Bool {
   other: DateOrder = if order == :day_first { :month_first } else { :day_first }

@@ -5,7 +5,9 @@ import unicode
 import ../rules/calendar { Day, year_of }
 import ../rules/station { Temperature, Weather }
 import ../rules/units { Quantity }
-import ./cells { DateOrder, Notation, date_order, looks_like_date, read_cell, read_day }
+import ./cells {
+  DateOrder, Notation, date_order, looks_like_date, needs_order, read_cell, read_day,
+}
 import ./columns {
   Columns, cell_at, date_columns, from_header, names_other_units, station_columns, without_header,
 }
@@ -15,9 +17,12 @@ import ./flags { Flag, flags_in, objection }
 const earliest_year = 1700
 const most_lines_before_header = 60
 
+pub data WrittenDate { line: Int, text: Text }
+
 pub type Refusal =
   | unknown_columns
   | unclear_dates
+  | mixed_dates(day_first: WrittenDate, month_first: WrittenDate)
   | no_readings
   | other_units
   | broken_quotes
@@ -28,6 +33,7 @@ pub fn Refusal.message(self) -> Text {
     :unknown_columns =>
       "The columns aren’t clear. Put a line such as “date, high, low, rain” at the top."
     :unclear_dates => "These dates could be day-first or month-first. Write them as 2026-07-04."
+    :mixed_dates(day_first, month_first) => "The orders of day and month are mixed. Line {month_first.line}’s {month_first.text} is month-first, and line {day_first.line}’s {day_first.text} is day-first. Write them all one way."
     :no_readings =>
       "No line has a reading, a past date such as 2026-07-04, and a cell for each column."
     :other_units => "A column names other units than these. Change “Written in”, or convert the table if it mixes them."
@@ -86,12 +92,14 @@ pub fn read_sheet(text: Str, notation: Notation, today: Day) -> Sheet fails Refu
   fewest_cells = if is_spaced { width } else { usual_width(rows).clamp(columns.width(), width) }
 
   // A row that won't be used has no say in the order of day and month.
-  var dates = List<Text>()
+  var dates = List<WrittenDate>()
   for row in rows {
-    if not row.is_stray and row.fits(fewest_cells, width) { dates.push(columns.date_in(row.cells)) }
+    if not row.is_stray and row.fits(fewest_cells, width) {
+      dates.push(WrittenDate { line: row.line, text: columns.date_in(row.cells).trim() })
+    }
   }
 
-  order = date_order(dates) else fail Refusal.unclear_dates
+  order = date_order(dates.map(date => copy date.text)) else fail why_no_order(dates)
 
   flags = flags_in(header, columns)
   stations = station_columns(header)
@@ -187,6 +195,14 @@ fn sheet_of(rows: [Row], layout: Layout, header: [Text]) -> Sheet? {
 
   (first, days) = try in_order(reader.days)
   Sheet { first, days, header, columns: layout.columns, problems: reader.problems }
+}
+
+fn why_no_order(dates: [WrittenDate]) -> Refusal {
+  day_first =
+    dates.first_where(date => needs_order(date.text, :day_first)) else return :unclear_dates
+  month_first =
+    dates.first_where(date => needs_order(date.text, :month_first)) else return :unclear_dates
+  :mixed_dates(day_first, month_first)
 }
 
 // Of several station columns, it goes by the one that changes first.

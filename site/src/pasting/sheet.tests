@@ -4,6 +4,11 @@ import ../rules/units { Units }
 
 fn pasted(text: Str) -> Sheet { read_sheet(text, :metric, day("2027-01-08")) }
 
+fn refusal_of(text: Str) -> Text {
+  _ = pasted(text) catch refusal { return refusal.message() }
+  "It isn't refused."
+}
+
 test "lines may come in any order, and a date that's skipped is missing" {
   sheet = pasted("2026-07-04,20,10,0\n\n2026-07-02,21.5,-1,\n2026-07-05,,,\n")
   expect sheet.first == day("2026-07-02") and sheet.problems.is_empty()
@@ -161,6 +166,28 @@ test "a table of snow isn't read as rain because its heading is ruled off, or od
   heading = each("date,wind,snow\n-----", "date,wind,snow,", ",,snow", "Fecha,T,Nieve")
   expect pasted("date,high,rain\n2026-07-01,20,3\n{heading}\n2026-07-02,15,0").days
     == [Weather { high: 200, rain: 30 }]
+}
+
+test "dates in both orders are refused with a line of each" {
+  message =
+    refusal_of("date,high,low,rain\n7/13/2026,25,15,0\n7/14/2026,25,15,0\n15/7/2026,25,15,0")
+  expect message
+    == "The orders of day and month are mixed. Line 2’s 7/13/2026 is month-first, and line 4’s 15/7/2026 is day-first. Write them all one way."
+  expect refusal_of("date,rain\n01/02/2026,0\n01/03/2026,0")
+    == "These dates could be day-first or month-first. Write them as 2026-07-04."
+}
+
+test "the lines that are named are the first that need each order" (picks: List<u8>) {
+  choices: List<Text> = [
+    " 13/7/2026 ,1", "7/14/2026,1", "4/7/2026,1", "2026-07-20,1", "13/13/2026,1", "20/7/2026,1,1",
+    "",
+  ]
+  kinds = picks.map(pick => Int(pick) % choices.size) + [0, 1]
+  (day_first, month_first) =
+    (kinds.find(0) else panic("it was added"), kinds.find(1) else panic("it was added"))
+  expect refusal_of("date,rain\n{kinds.map(kind => copy choices[kind]).join("\n")}").contains(
+    "Line {month_first + 2}’s 7/14/2026 is month-first, and line {day_first + 2}’s 13/7/2026 is day-first."
+  )
 }
 
 test "another table's dates don't settle the order of these" {
