@@ -8,8 +8,8 @@ pub data Columns { date: DateColumns, high: Int?, low: Int?, rain: Int? }
 
 pub const without_header = Columns { date: :whole(0), high: 1, low: 2, rain: 3 }
 
-const high_words = "high tmax tx max maximum maxt maxtemp tempmax maxtemperature"
-const low_words = "low tmin tn min minimum mint mintemp tempmin mintemperature"
+const high_words = "high highs tmax tx max maximum maxt maxtemp tempmax maxtemperature"
+const low_words = "low lows tmin tn min minimum mint mintemp tempmin mintemperature"
 const precipitation_words = "prcp precip precipitation pcpn rr"
 
 const celsius_words = "c oc degc tempc temperaturec celsius centigrade"

@@ -1,3 +1,5 @@
+import ../rules/station { Measure }
+
 test "NOAA's columns are found, and not their attributes" {
   expect from_header(["STATION", "DATE", "PRCP_ATTRIBUTES", "PRCP", "TMIN", "TMAX"])
     == Columns { date: :whole(1), high: 5, low: 4, rain: 3 }
@@ -23,6 +25,8 @@ test "a column that only sounds like a reading isn't taken for one" {
     "High tide",
     "Max/Min",
     "Record high temp",
+    "Record lows",
+    "Highs/Lows",
     "Normal rain",
     "Chance of rain",
     "Max sea temperature",
@@ -74,6 +78,12 @@ test "a high goes by many names" {
     "Température max",
   )
   expect from_header(["Date", name]) == Columns { date: :whole(0), high: 1, low: none, rain: none }
+}
+
+test "highs and lows may be plural, as the page has them" {
+  (highs, lows) = each(("Highs", "Lows"), (Measure.high.label, Measure.low.label))
+  expect from_header(["Date", lows, highs])
+    == Columns { date: :whole(0), high: 2, low: 1, rain: none }
 }
 
 expect from_header(["Daily rain by date"]) is none

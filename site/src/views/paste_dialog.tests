@@ -129,6 +129,22 @@ test "a valley and a peak are refused by name, and the kept station is untouched
   expect tab.texts(css(".headline")) == ["1 Jul 2024 has no other year to be ranked against"]
 }
 
+test "one station loads, in any case, under the page's own names for its columns" {
+  tab = open_tab("/")
+  paste(tab, """
+    Station,Date,Daytime highs,Night lows,Station pressure
+    Ames,2026-07-01,35,20,1010
+    ,2026-07-02,30,18,1002
+    AMES,2026-07-03,25,15,1005
+    """)
+  expect tab.count(css(".problems")) == 0 and tab.is_enabled("Use these readings")
+  expect tab.texts(css(".preview li")) == [
+    "Daytime highs: 25.0 to 35.0 °C, from “Daytime highs”, with 0 missing",
+    "Night lows: 15.0 to 20.0 °C, from “Night lows”, with 0 missing",
+    "Rain: no column found",
+  ]
+}
+
 test "two days' rain isn't ranked as one day's, and breaks no record" {
   tab = open_tab("/")
   paste(tab, """
