@@ -3,6 +3,7 @@
 import ../rules/calendar { Day, Span, month_around, year_around }
 
 pub const fewest_days = 14.0
+const days_after_record = 10.0
 
 pub data Viewport { start: F64, days: F64 }
 
@@ -24,6 +25,14 @@ pub fn Viewport.centered(span: Span, days: F64) -> Viewport {
 // Shows a span with some weather on either side.
 pub fn Viewport.framing(span: Span) -> Viewport {
   Viewport.centered(span, max(2.0 * F64(span.days()), 182.0))
+}
+
+// Frames the latest dates of a record. What follows them is only hatching, so with a year of
+// readings to show instead, they go near the right-hand edge.
+pub fn Viewport.framing_latest(latest: Span, record: Span) -> Viewport {
+  framed = Viewport.framing(latest)
+  if record.days() < 365 { return framed }
+  Viewport { ..framed, start: F64(record.last + 1) + days_after_record - framed.days }
 }
 
 pub fn Viewport.within(self, bounds: Span) -> Viewport {

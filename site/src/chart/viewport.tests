@@ -14,3 +14,19 @@ test "no zooming or panning loses the record" (steps: List<(u8, u8, i8)>) {
     expect bounds.covers(shown.span()) and shown.span().days() >= 14
   }
 }
+
+test "a year or more opens with its latest month in sight, and its last day in the right-hand tenth" {
+  days = each(365, 366, 36_525)
+  for last in 0..1461 {
+    record = Span { first: last + 1 - days, last }
+    latest = Span { first: month_around(last).first, last }
+    shown = Viewport.framing_latest(latest, record)
+      .within(year_around(record.first).joined(year_around(last)))
+    expect shown.span().covers(latest) and shown.position_of(last) >= 0.9
+  }
+}
+
+test "less than a year opens around its latest month" {
+  latest = Span { first: 365, last: 370 }
+  expect Viewport.framing_latest(latest, Span { first: 7, last: 370 }) == Viewport.framing(latest)
+}

@@ -12,7 +12,13 @@ var chosen: Viewport? = none
 pub live bounds =
   year_around(source.station.span.first).joined(year_around(source.station.span.last))
 
-pub live viewport = (@chosen else Viewport.framing(source.opening_dates)).within(@bounds)
+live opening = if source.shows_pasted {
+  Viewport.framing_latest(source.opening_dates, source.station.span)
+} else {
+  Viewport.framing(source.opening_dates)
+}
+
+pub live viewport = (@chosen else @opening).within(@bounds)
 pub live shown = @viewport.span()
 pub live grain = @viewport.grain()
 pub live can_zoom_in = @viewport.days > fewest_days

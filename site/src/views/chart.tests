@@ -1,7 +1,8 @@
 import test_tabs { BrowserTab, css, open_tab }
+import ../rules/calendar { date_of }
 import ../rules/examples { dates }
 import ./drawings { x_of }
-import ./millbrook { first_view, open_millbrook }
+import ./millbrook { first_view, open_millbrook, paste }
 
 with test_tabs
 
@@ -10,6 +11,18 @@ fn point_at(tab: BrowserTab, date: Str) {
 }
 
 fn selected(tab: BrowserTab) -> Text { tab.texts(css(".selection-label")).join("") }
+
+test "a station that ends on 6 January opens with that day near the right-hand edge" {
+  record = dates("2020-01-01", "2026-01-06")
+  tab = open_tab("/")
+  paste(tab, List.filled_by(record.days(), at => "{date_of(record.first + at)},20,10,2").join("\n"))
+  tab.click("Use these readings")
+  for _ in 0..2 {
+    expect selected(tab) == "1–6 Jan 2026"
+    expect tab.name_of(css(".chart")).ends_with("19 Jul 2025 – 16 Jan 2026")
+    tab.reload()
+  }
+}
 
 test "a brush ranks its dates as it's drawn, backward too" {
   tab = open_millbrook()
@@ -46,9 +59,9 @@ test "a brush stops at the last reading, and a click beyond it does nothing" {
   tab = open_millbrook()
   point_at(tab, "2025-06-08")
   tab.pointer_down()
-  point_at(tab, "2025-09-07")
+  point_at(tab, "2025-06-23")
   tab.pointer_up()
-  point_at(tab, "2025-08-01")
+  point_at(tab, "2025-06-16")
   tab.pointer_down()
   tab.pointer_up()
   expect selected(tab) == "8–10 Jun 2025"
@@ -62,7 +75,7 @@ test "a pinch zooms and a drag with Shift pans, and neither selects" {
   point_at(tab, "2025-05-01")
   tab.pointer_up()
   tab.key_up("shift")
-  expect tab.name_of(css(".chart")).contains("Feb – ")
+  expect tab.name_of(css(".chart")).contains("Nov 2024 – ")
 
   tab.finger_down(css(".chart"), 500.0, 100.0)
   tab.finger_down(css(".chart"), 550.0, 100.0, finger: 2)
@@ -93,7 +106,7 @@ test "pointing at a day gives its readings beside its normals" {
 test "a plain wheel moves the chart only if it's turned sideways" {
   tab = open_millbrook()
   tab.scroll_by(css(".chart"), -tab.bounding_box(css(".chart")).width, 0.0)
-  expect tab.name_of(css(".chart")).ends_with("6 Sep 2024 – 6 Mar 2025")
+  expect tab.name_of(css(".chart")).ends_with("22 Jun – 20 Dec 2024")
   tab.scroll_by(css(".chart"), 0.0, -100.0)
-  expect tab.name_of(css(".chart")).ends_with("6 Sep 2024 – 6 Mar 2025")
+  expect tab.name_of(css(".chart")).ends_with("22 Jun – 20 Dec 2024")
 }

@@ -6,7 +6,7 @@ with test_tabs
 
 test "a day is drawn from its low to its high, over the normal band" {
   tab = open_millbrook()
-  expect tab.name_of(css(".chart")) == "Temperature and rain by day, 7 Mar – 4 Sep 2025"
+  expect tab.name_of(css(".chart")) == "Temperature and rain by day, 21 Dec 2024 – 20 Jun 2025"
   [(top, bottom)] =
     boxes_at(tab, ".bars.shade-8", x_of(tab, first_view, "2025-06-03")) else panic("it has one bar")
   expect (degrees_at(tab, bottom), degrees_at(tab, top)) == (10.0, 36.0)

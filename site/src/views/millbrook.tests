@@ -5,7 +5,7 @@ import ../rules/calendar { date_of }
 import ../rules/examples { dates }
 
 // The days that are on the chart when the readings have just been pasted.
-pub const first_view = dates("2025-03-07", "2025-09-04")
+pub const first_view = dates("2024-12-21", "2025-06-20")
 
 const exceptions: List<(Text, Text, Text)> = [
   ("2020-06-01", "2020-06-05", "32,10,2"),  // A hot spell of five days.
