@@ -13,9 +13,6 @@ pub const rain_top = 292.0
 pub const rain_bottom = 356.0
 pub const height = 380.0
 
-// A line that ran into the rain's 0 would look like a minus sign.
-const zero_label_width = 16.0
-
 // The normal range of temperature over some days.
 pub data Band { span: Span, low: F64, high: F64 }
 
@@ -100,8 +97,8 @@ pub fn Plot.normal_rain(self, periods: [Period]) -> Text {
   var path = ""
   for period in periods {
     y = @rain.y(F64(period.normal.rain else continue))
-    (left, right) = (max(@x(period.span.first), zero_label_width), @x(period.span.last + 1))
-    if left < right { path.add("M {point(left, y)} L {point(right, y)} ") }
+    (left, right) = (@x(period.span.first), @x(period.span.last + 1))
+    path.add("M {point(left, y)} L {point(right, y)} ")
   }
 
   path

@@ -12,5 +12,5 @@ test "a year's bar runs from normal to its mean, and its normal rain is a line" 
   plot = Plot(Viewport { start: F64(year.span.first), days: 36_500.0 }, 2000.0, [year], [])
   expect plot.temperature.ticks() == [100, 105, 110, 115]
   expect plot.temperature_bars([year], 8) == "M 2.8 26.0 H 17.2 V 250.0 H 2.8 Z "
-  expect plot.normal_rain([year]) == "M 16.0 324.0 L 20.0 324.0 "
+  expect plot.normal_rain([year]) == "M 0.0 324.0 L 20.0 324.0 "
 }

@@ -1,3 +1,5 @@
+.with-scales { display: grid; grid-template-columns: auto minmax(0, 1fr); }
+.scales { overflow: visible; }
 #chart { position: relative; }
 .chart { display: block; width: 100%; cursor: crosshair; touch-action: pan-y; user-select: none; }
 .pointed { fill: var(--foreground); opacity: 0.12; }

@@ -51,9 +51,9 @@ fn read_off(labels: [Text], top: F64, bottom: F64, y: F64) -> F64 {
 }
 
 pub fn degrees_at(tab: BrowserTab, y: F64) -> F64 {
-  read_off(tab.texts(css(".chart .temperature-tick")), temperature_top, temperature_bottom, y)
+  read_off(tab.texts(css(".scales .temperature-tick")), temperature_top, temperature_bottom, y)
 }
 
 pub fn rain_at(tab: BrowserTab, y: F64) -> F64 {
-  read_off(tab.texts(css(".chart .rain-tick")), rain_top, rain_bottom, y)
+  read_off(tab.texts(css(".scales .rain-tick")), rain_top, rain_bottom, y)
 }

@@ -1,4 +1,4 @@
-import test_tabs { css }
+import test_tabs { css, open_tab }
 import ./drawings { boxes_at, corners_at, degrees_at, rain_at, x_of }
 import ./millbrook { first_view, open_millbrook }
 
@@ -26,4 +26,17 @@ test "a wet day has a bar, a dry day nothing, and a missing day hatching" {
   expect boxes_at(tab, "path.rain", wet).map(box => rain_at(tab, box.0)) == [12.0]
   expect boxes_at(tab, "path.rain", dry).is_empty() and boxes_at(tab, ".gaps", dry).is_empty()
   expect boxes_at(tab, ".gaps", missing).size == 2
+}
+
+test "the axis numbers are clear of the bars and level with their lines, on a phone too" {
+  tab = open_tab("/")
+  tab.resize(each(1280, 320), 740)
+  for button in ["Month", "Decade", "All", "°F", "Month"] {
+    tab.click(button)
+    (scales, bars) = (tab.bounding_box(css(".scales")), tab.bounding_box(css(".chart")))
+    expect scales.y == bars.y and (scales.height - bars.height).abs() < 0.5
+    labels = tab.bounding_boxes(css(".timeline :is(.temperature-tick, .rain-tick)"))
+    expect labels.size >= 4
+      and labels.all(label => label.x >= 0.0 and label.x + label.width <= bars.x)
+  }
 }

@@ -2,7 +2,7 @@
   position: absolute;
   top: 11.5rem;
   width: max-content;
-  max-width: 46%;
+  max-width: calc(46% + 1.5rem);
   padding: 0.5rem 0.7rem;
   border: 1px solid var(--border);
   border-radius: var(--radius);

@@ -8,7 +8,8 @@ import ../words/phrases { span_text }
 pub view Readout(period: Period, position: F64) {
   (measured, normal) = (period.measured, period.normal)
 
-  <div class="readout" class.flipped={position > 0.5} style.left="{100.0 * position}%">
+  // There's more room on the left, over the axis.
+  <div class="readout" class.flipped={position > 0.4} style.left="{100.0 * position}%">
     <strong>{span_text(period.span)}</strong>
     <dl>
       if period.span.days() > 1 {
