@@ -1,5 +1,6 @@
 // The selected dates in every other year: a chart, the years that are left out, and a table.
 import fields
+import page
 import extra/data_table { column }
 import ../rules/ranking { Ranked, Tolerance, most_missing, runs_like }
 import ../state/inquiry
@@ -8,6 +9,9 @@ import ../state/timeline
 import ../words/finding { leaning_of, superlative }
 import ../words/phrases { days_text, ordinal, years_text }
 import ./years_chart { YearsChart }
+
+// A row that's brought into view goes to about the middle of the table.
+const pixels_above_row = 180.0
 
 pub data YearRow { place: Int, is_tied: Bool, year: Int, years: Text, figure: Int, missing: Int }
 pub YearRow is fields.Fields
@@ -50,6 +54,14 @@ fn go_to_year(year: Int) {
   if inquiry.selection.in_year(year) is some(span) { timeline.go_to(span) }
 }
 
+// A row that's far out of sight isn't drawn, and a nearer one may be behind the header.
+fn shows_selected_row() -> Bool {
+  row = page.rect("#years-table tr:has(.current)") else return false
+  (some(header), some(box)) =
+    (page.rect("#years-table th"), page.rect("#years-table")) else return false
+  header.y + header.height <= row.y and row.y + row.height <= box.y + box.height
+}
+
 view YearsTable() {
   live columns = [
     column("place", "Place", width: 92),
@@ -61,7 +73,18 @@ view YearsTable() {
   live table =
     data_table.table(@rows, row => "{row.year}", @columns, default_sort: "place", is_paged: false)
 
+  task show_selected_year {
+    restart on inquiry.selection, inquiry.measure, @rows
+
+    own = inquiry.ranking.find(inquiry.selection) else return
+    await next_draw()
+    if not shows_selected_row() {
+      Window.scroll_to_row("years-table", "{own.run.year}", -pixels_above_row)
+    }
+  }
+
   <data_table.Table
+    id="years-table"
     table={@table}
     label="Ranked years"
     empty="No year has enough readings."

@@ -1,4 +1,4 @@
-import test_tabs { css }
+import test_tabs { BrowserTab, css, open_tab }
 import ./millbrook { open_millbrook }
 
 with test_tabs
@@ -62,4 +62,43 @@ test "the limit at the ends of the readings is told for a run of years" {
   expect tab.texts(css("p.rule")) == [
     "A year is left out if it lacks more than 20 of these 731 days. It’s also left out if it reaches more than 10 days beyond the readings.",
   ]
+}
+
+const selected_row = ".ranking tr:has(.current)"
+
+// The header stays at the top of the table, so a row can be hidden behind it.
+fn can_see_selected_row(tab: BrowserTab) -> Bool {
+  if tab.count(css(selected_row)) == 0 { return false }
+  row = tab.bounding_box(css(selected_row))
+  (header, box) = (tab.bounding_boxes(css(".ranking th"))[0], tab.bounding_box(css("#years-table")))
+  row.y > header.y + header.height - 1.0 and row.y + row.height < box.y + box.height + 1.0
+}
+
+test "the selected year's row comes into view, and the page stays where it is" {
+  set_time_limit(120s)
+  tab = open_tab("/")
+  tab.resize(each(1280, 360), 900)
+  tab.type("From", "1950-07-01")
+  tab.type("To", "1950-07-31")
+  expect tab.texts(css(selected_row)).join("").starts_with("tied 38th 1950 ")
+  expect can_see_selected_row(tab) and tab.bounding_box(css("#top")).y == 0.0
+  for measure in ["Rain", "Night lows", "Daytime highs"] {
+    tab.click(css("[role=tab]", showing: measure))
+    expect can_see_selected_row(tab)
+    tab.press(">")
+    expect can_see_selected_row(tab) and tab.bounding_box(css("#top")).y == 0.0
+  }
+}
+
+test "the table can be scrolled and sorted, and still follows the dates" {
+  set_time_limit(120s)
+  tab = open_tab("/")
+  tab.click(css(".ranking th button", showing: "Year"))
+  tab.scroll_by(css("#years-table"), 0.0, 1000.0)
+  expect not can_see_selected_row(tab)
+  top = tab.bounding_box(css("#top")).y
+  for _ in 0..12 {
+    tab.press("<")
+    expect can_see_selected_row(tab) and tab.bounding_box(css("#top")).y == top
+  }
 }
