@@ -54,12 +54,20 @@ pub fn date_columns(row: [Text]) -> DateColumns? {
 // Returns each column that says which station a row is from.
 pub fn station_columns(header: [Text]) -> List<Int> {
   var found = List<Int>()
-  for at, name in header.map(unicode.name_key) {
-    if station_names.has(name) or name.ends_with("station number") { found.push(at) }
+  for at, name in header {
+    if is_station_column(name) { found.push(at) }
   }
 
   found
 }
+
+pub fn is_station_column(name: Str) -> Bool {
+  key = station_column_key(name)
+  station_names.has(key) or key.ends_with("station number")
+}
+
+// Two station columns have the same name if they have the same key.
+pub fn station_column_key(name: Str) -> Text { unicode.name_key(name.replace("_", " ")) }
 
 fn column_called(row: [Text], wanted: Str) -> Int? {
   row.find_where(name => name.trim().equals_no_case_ascii(wanted))

@@ -9,7 +9,8 @@ import ./cells {
   DateOrder, Notation, date_order, looks_like_date, needs_order, read_cell, read_day,
 }
 import ./columns {
-  Columns, cell_at, date_columns, from_header, names_other_units, station_columns, without_header,
+  Columns, cell_at, date_columns, from_header, is_station_column, names_other_units,
+  station_column_key, station_columns, without_header,
 }
 import ./flags { Flag, flags_in, objection }
 
@@ -322,7 +323,10 @@ fn has_digit_at_each_end(cell: Str) -> Bool {
 
 // A second file may begin with a byte-order mark.
 fn names(header: [Text]) -> List<Text> {
-  header.map(name => name.replace("\u{feff}", "").trim().lower_ascii())
+  header.map(name => {
+    if is_station_column(name) { return station_column_key(name) }
+    name.replace("\u{feff}", "").trim().lower_ascii()
+  })
 }
 
 // A heading is wide enough for its rows to be misread, and either names a date or has words and no

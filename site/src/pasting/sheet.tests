@@ -102,6 +102,20 @@ test "two downloads that are pasted together have to be of one station" {
   )
 }
 
+test "an underscore in a station column's name counts as a space" {
+  expect pasted(
+    "STATION_NAME,DATE,TMAX,TMIN\nVALLEY,2025-07-01,35,20\nPEAK,2026-07-01,15,5"
+  ) fails Refusal.two_stations("STATION_NAME", "VALLEY", "PEAK")
+
+  first = "Station_ID,date,rain\n7,2026-07-01,1\n"
+  expect pasted("{first}Station ID,date,rain\n7,2026-07-02,1").days.size == 2
+  expect pasted("{first}Station ID,date,rain\n8,2026-07-02,1") fails Refusal.two_stations(
+    "Station_ID",
+    "7",
+    "8",
+  )
+}
+
 test "a line that's shifted, or is in another table, names no station" {
   other = each("Boone,2026-07-02", "Station,date,snow\nBoone,2026-07-02,0")
   expect pasted("Station,date,rain\nAmes,2026-07-01,1\n{other}").days == [Weather { rain: 10 }]

@@ -390,7 +390,10 @@ const labelings: List<(Text, Bool)> = [
   ("Climate ID", true),
   ("Station number", true),
   ("Bureau of Meteorology Station Number", true),
+  ("Station_ID", true),
+  ("wmo_station_number", true),
   ("Station pressure", false),
+  ("station_pressure", false),
   ("Station number of gauges", false),
   ("Name", false),
 ]
