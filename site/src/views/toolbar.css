@@ -18,3 +18,11 @@ input { width: 8.9rem; min-width: 0; }
 @media (max-width: 36rem) {
   input, .segmented button { padding-inline: 0.4rem; }
 }
+
+/* The arrows and the zoom's buttons give up their room, so that no date or word is cut off. */
+@media (max-width: 24rem) {
+  .toolbar .row { --gap: 0.125rem; }
+  button.icon { width: 1.5rem; min-width: 0; }
+  input, .segmented button, .presets button { padding-inline: 0.25rem; font-size: 0.8rem; }
+  input::-webkit-calendar-picker-indicator { margin: 0; }
+}

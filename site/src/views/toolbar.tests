@@ -1,4 +1,4 @@
-import test_tabs { css, open_tab }
+import test_tabs { css, open_blank_tab, open_tab }
 import ../rules/examples { dates }
 import ./drawings { boxes_at, degrees_at, rain_at, x_of }
 import ./millbrook { open_millbrook }
@@ -76,4 +76,16 @@ test "an arrow key pans the chart, unless it's choosing a tab" {
   expect tab.has_text(css(".details"), "rainfall") and tab.name_of(css(".chart")) == before
   tab.press_in("Zoom in", "left")
   expect tab.name_of(css(".chart")) != before
+}
+
+test "every control is on a screen of 320 pixels, with a mouse or a finger" {
+  tab = open_blank_tab()
+  if each(false, true) { tab.add_touch_screen() }
+  tab.resize(320, 740)
+  tab.visit("/")
+  expect not tab.overflows_horizontally(css("html"))
+  for label in ["Select the dates after", "Latest month", "Zoom in"] {
+    box = tab.bounding_box(label)
+    expect box.width >= 24.0 and box.x + box.width <= 320.0
+  }
 }
