@@ -13,6 +13,7 @@ import ./columns {
   station_column_key, station_columns, without_header,
 }
 import ./flags { Flag, flags_in, objection }
+import ./labels { Label }
 
 // The oldest daily records begin in the 1700s, so an earlier year is a slip.
 const earliest_year = 1700
@@ -51,6 +52,7 @@ pub data Sheet {
   days: List<Weather>,
   header: List<Text>,
   columns: Columns,
+  labels: List<Label>,
   problems: List<Problem>,
 }
 
@@ -195,7 +197,19 @@ fn sheet_of(rows: [Row], layout: Layout, header: [Text]) -> Sheet? {
   }
 
   (first, days) = try in_order(reader.days)
-  Sheet { first, days, header, columns: layout.columns, problems: reader.problems }
+  labels = labels_of(rows, layout, header)
+  Sheet { first, days, header, columns: layout.columns, labels, problems: reader.problems }
+}
+
+fn labels_of(rows: [Row], layout: Layout, header: [Text]) -> List<Label> {
+  layout.stations.filter_map(column => {
+    row = try first_naming(rows, layout, column)
+    Label { column: cell_at(header, column), station: cell_at(row.cells, column) }
+  })
+}
+
+fn first_naming(rows: [Row], layout: Layout, column: Int) -> Row? {
+  rows.first_where(row => row.station(column) != "" and layout.judge(row) is :usable(_))
 }
 
 fn why_no_order(dates: [WrittenDate]) -> Refusal {
@@ -220,7 +234,7 @@ fn two_stations(rows: [Row], layout: Layout, header: [Text]) -> Refusal? {
 }
 
 fn first_change(rows: [Row], layout: Layout, column: Int) -> Change? {
-  from = try rows.first_where(row => row.station(column) != "" and layout.judge(row) is :usable(_))
+  from = try first_naming(rows, layout, column)
   known = ["", from.station(column)]
   to = try rows.first_where(
     row => not known.has(row.station(column)) and layout.judge(row) is :usable(_)

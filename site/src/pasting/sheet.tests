@@ -116,6 +116,16 @@ test "an underscore in a station column's name counts as a space" {
   )
 }
 
+test "a sheet has what each station column says in its usable lines" {
+  expect pasted("""
+    STATION_ID,Climate ID,Station,Name,date,rain
+    B2,71,Boone,Sam,Total,1
+    ,,Ames,Sam,2026-07-01,1
+    A1, ,AMES,Sam,2026-07-02,1
+    """).labels
+    == [Label { column: "STATION_ID", station: "A1" }, Label { column: "Station", station: "Ames" }]
+}
+
 test "a line that's shifted, or is in another table, names no station" {
   other = each("Boone,2026-07-02", "Station,date,snow\nBoone,2026-07-02,0")
   expect pasted("Station,date,rain\nAmes,2026-07-01,1\n{other}").days == [Weather { rain: 10 }]
@@ -239,7 +249,7 @@ test "half an inch of rain isn't read as half a millimeter" {
 }
 
 // Each of these is a column, its units, and the notations that they suit.
-const labels: List<(Text, Text, List<Notation>)> = [
+const unit_labels: List<(Text, Text, List<Notation>)> = [
   ("high", "°C", [:metric]),
   ("high", "°F", [:us]),
   ("high", "℉", [:us]),
@@ -259,7 +269,7 @@ const labels: List<(Text, Text, List<Notation>)> = [
 ]
 
 test "a table that names its units is read in those, and in no others" {
-  (column, units, suited) = each(labels)
+  (column, units, suited) = each(unit_labels)
   notation = each(Notation.all)
   header = each(
     "date,{column} ({units})",

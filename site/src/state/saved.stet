@@ -1,5 +1,6 @@
 // What's kept in the browser between visits.
 import json { Json }
+import ../pasting/labels { Label }
 import ../pasting/sheet { Sheet }
 import ../rules/calendar { Day }
 import ../rules/series { Reading }
@@ -16,6 +17,7 @@ pub data Pasted {
   units: Units,
   first: Int where -100_000 <= it <= 100_000,
   days: List<(Temperature?, Temperature?, Reading?)> where not it.is_empty(),
+  labels: List<Label> = [],
 }
 
 pub Pasted is Json
@@ -26,6 +28,7 @@ pub fn Pasted.new(name: Str, units: Units, sheet: Sheet) -> Pasted {
     units,
     first: sheet.first,
     days: sheet.days.map(day => (day.high, day.low, day.rain)),
+    labels: sheet.labels,
   }
 }
 
