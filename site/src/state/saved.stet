@@ -32,6 +32,12 @@ pub fn Pasted.new(name: Str, units: Units, sheet: Sheet) -> Pasted {
   }
 }
 
+// A day outside the record has no readings.
+pub fn Pasted.on(self, day: Int) -> Weather {
+  (high, low, rain) = @days.get(day - @first) else return Weather {}
+  Weather { high, low, rain }
+}
+
 pub fn Pasted.station(self) -> Station {
   Station(@name, @units, @first, @days.map(((high, low, rain)) => Weather { high, low, rain }))
 }

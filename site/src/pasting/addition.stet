@@ -1,0 +1,83 @@
+// Adds a table to the station that's kept.
+import unicode
+import ../rules/calendar { Day }
+import ../rules/station { Weather }
+import ../rules/units { Units }
+import ../state/saved { Pasted }
+import ./joining { is_fair, join }
+import ./labels { Label }
+import ./sheet { Sheet }
+
+pub type Mismatch = other_units(kept: Units) | other_station(kept: Label, offered: Label)
+
+pub fn Mismatch.message(self) -> Text {
+  match self {
+    :other_units(kept) => "This station’s readings are in {kept.degrees} and {kept.depth}. Others can’t be added, since nothing is converted."
+    :other_station(kept, offered) => "This table is from another station. Its “{unicode.trim(offered.column)}” column says “{unicode.trim(offered.station)}”, but the kept readings are from “{unicode.trim(kept.station)}”."
+  }
+}
+
+pub spec fn are_told_apart(ones: [Label], others: [Label]) -> Bool {
+  any one in ones {
+    any other in others { one.shares_column(other) and not one.agrees_with(other) }
+  }
+}
+
+// Returns the station as it will be. `units` are those of the sheet.
+pub fn add(kept: Pasted, sheet: Sheet, units: Units, prefers_new: Bool) -> Pasted fails Mismatch {
+  claim fails == (units != kept.units or are_told_apart(kept.labels, sheet.labels))
+  claim if succeeds { result.name == kept.name and result.units == kept.units }
+  claim if succeeds {
+    every day: Day {
+      result.on(day) == join(kept.on(day), sheet.on(day), prefers_new)
+    }
+  }
+
+  // Nothing that was known about the station is forgotten, and nothing is made up.
+  claim if succeeds {
+    (every label in kept.labels { result.labels.has(label) })
+      and (every label in sheet.labels {
+        any known in result.labels { known.agrees_with(label) }
+      })
+      and every label in result.labels { kept.labels.has(label) or sheet.labels.has(label) }
+  }
+
+  if units != kept.units { fail Mismatch.other_units(kept.units) }
+  for offered in sheet.labels {
+    other = kept.labels.first_where(it => it.shares_column(offered) and not it.agrees_with(offered))
+    if other is some(known) { fail Mismatch.other_station(known, offered) }
+  }
+
+  first = min(kept.first, sheet.first)
+  end = max(kept.first + kept.days.size, sheet.first + sheet.days.size)
+  days = List.filled_by(end - first, at => {
+    offered = sheet.days.get(first + at - sheet.first) else Weather {}
+    joined = join(kept.on(first + at), offered, prefers_new)
+    (joined.high, joined.low, joined.rain)
+  })
+
+  unknown = sheet.labels.filter(label => not kept.labels.any(known => known.agrees_with(label)))
+  Pasted { ..kept, first, days, labels: kept.labels + unknown }
+}
+
+// This goes by the station that the page shows, before and after.
+pub proof fn no_reading_is_lost_or_made_up(kept: Pasted, sheet: Sheet, is_ticked: Bool, day: Day) {
+  claim if add(kept, sheet, kept.units, is_ticked) returns joined {
+    if kept.station() returns before {
+      if joined.station() returns after {
+        is_fair(after.highs.on(day), before.highs.on(day), sheet.on(day).high, is_ticked)
+          and is_fair(after.lows.on(day), before.lows.on(day), sheet.on(day).low, is_ticked)
+          and is_fair(after.rain.on(day), before.rain.on(day), sheet.on(day).rain, is_ticked)
+      }
+    }
+  }
+}
+
+// A table that's told apart from the station or from an addition stays so. Since this holds at each
+// addition, it holds after any number.
+pub proof fn stations_stay_apart(kept: Pasted, sheet: Sheet, is_ticked: Bool, other: Sheet) {
+  claim if add(kept, sheet, kept.units, is_ticked) returns joined {
+    are_told_apart(joined.labels, other.labels)
+      == (are_told_apart(kept.labels, other.labels) or are_told_apart(sheet.labels, other.labels))
+  }
+}
