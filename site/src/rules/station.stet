@@ -64,6 +64,15 @@ pub fn Station.new(name: Str, units: Units, first: Day, days: [Weather]) -> Stat
 
 fn high_plus_low(day: Weather) -> Reading? { (try day.high) + (try day.low) }
 
+pub fn Weather.reading(self, measure: Measure) -> Reading? {
+  match measure {
+    :mean => high_plus_low(self)
+    :high => @high
+    :low => @low
+    :rain => @rain
+  }
+}
+
 pub fn Station.series(self, measure: Measure) -> read Series {
   claim if measure == :high { result == @highs }
   claim if measure == :low { result == @lows }
