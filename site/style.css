@@ -39,6 +39,7 @@ main { display: grid; grid-template-columns: minmax(0, 1fr); gap: 1rem; }
 tr:has(.current) { --row-background: var(--outer-band); font-weight: 700; }
 label.inline { display: flex; gap: 0.5rem; align-items: center; font-weight: 400; }
 label.inline select { width: auto; }
+dialog.paste { width: min(42rem, 100vw - 1.5rem); max-width: none; }
 
 .hatched {
   background-image: repeating-linear-gradient(135deg, var(--input) 0 1.5px, transparent 0 4px);

@@ -16,7 +16,10 @@ pub live invented_units = @settings.value.units
 pub live pasted_name = @pasted.value.map(readings => copy readings.name)
 pub live shows_pasted = @settings.value.shows_pasted and @pasted_name is not none
 
-pub live station = if @shows_pasted and @pasted.value is some(readings) {
+// It's none while an invented century is shown.
+pub live shown_readings: Pasted? = if @shows_pasted { @pasted.value } else { none }
+
+pub live station = if @shown_readings is some(readings) {
   readings.station()
 } else {
   invent(@seed, @invented_units)
@@ -34,6 +37,16 @@ pub fn show_pasted(shows_pasted: Bool) { @settings.change(it => it.shows_pasted 
 pub fn use_readings(readings: Pasted) {
   @pasted.set(copy readings)
   show_pasted(true)
+}
+
+// Returns false, and saves nothing, if another tab has just changed the readings.
+pub fn add_readings(joined: Pasted) -> Bool {
+  seen = @pasted.value
+  @pasted.change(it => {
+    if it != seen { return false }
+    it = copy joined
+    true
+  })
 }
 
 pub fn forget_readings() { @pasted.set(none) }

@@ -7,6 +7,7 @@ import ../state/inquiry
 import ../state/saved { Pasted }
 import ../state/source
 import ../state/timeline
+import ./add_dialog { AddDialog }
 import ./paste_dialog { PasteDialog }
 
 pub view Masthead() {
@@ -26,8 +27,8 @@ pub view Masthead() {
     <h1>"Century of Daily Weather"</h1>
     <div class="row">
       <StationName/>
-      if source.shows_pasted {
-        <button class="ghost" on.click={forget()}><Icon name={icons.trash}/>"Forget"</button>
+      if source.shown_readings is some(kept) {
+        <PastedControls kept={kept}/>
       } else {
         <InventedControls/>
       }
@@ -56,6 +57,30 @@ view StationName() {
     </select>
   } else {
     <strong class="station"><Icon name={icons.map_pin}/>{source.station.name}</strong>
+  }
+}
+
+view PastedControls(kept: Pasted) {
+  var is_adding = false
+
+  // It's kept here, so that closing the dialog by mistake doesn't lose it.
+  var text = ""
+
+  fn accept(joined: Pasted) {
+    if not source.add_readings(joined) { return }
+    @is_adding = false
+    @text = ""
+  }
+
+  <button class="ghost" on.click={forget()}><Icon name={icons.trash}/>"Forget"</button>
+  <button on.click={@is_adding = true}><Icon name={icons.plus}/>"Add readings"</button>
+  if @is_adding {
+    <AddDialog
+      kept={kept}
+      text={edit @text}
+      on.accept={accept(value)}
+      on.close={@is_adding = false}
+    />
   }
 }
 

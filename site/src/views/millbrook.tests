@@ -40,6 +40,23 @@ pub fn paste(tab: BrowserTab, text: Str) {
   tab.paste("Readings", text)
 }
 
+pub fn open_with(text: Str) -> BrowserTab {
+  tab = open_tab("/")
+  paste(tab, text)
+  tab.click("Use these readings")
+  tab
+}
+
+pub fn offer(tab: BrowserTab, text: Str) {
+  tab.click("Add readings")
+  tab.type("Readings", text)
+}
+
+pub fn add_table(tab: BrowserTab, text: Str) {
+  offer(tab, text)
+  tab.click("Add these readings")
+}
+
 pub fn open_millbrook() -> BrowserTab {
   tab = open_tab("/")
   paste(tab, readings())

@@ -1,4 +1,3 @@
-.paste { width: min(42rem, 100vw - 1.5rem); max-width: none; }
 .pair { display: grid; grid-template-columns: repeat(auto-fit, minmax(13rem, 1fr)); gap: 1rem; }
 
 textarea {

@@ -19,15 +19,17 @@ const most_problems_shown = 5
 
 pub data Draft { name: Text = "", notation: Notation = :metric, text: Text = "" }
 
-type Attempt = empty | refused(Refusal) | understood(Sheet)
+pub type Attempt = empty | refused(Refusal) | understood(Sheet)
 
-fn attempt_to_read(text: Str, notation: Notation, today: Day) -> Attempt {
+pub fn attempt_to_read(text: Str, notation: Notation, today: Day) -> Attempt {
   if text.is_blank() { return :empty }
   :understood(read_sheet(text, notation, today) catch refusal { return :refused(refusal) })
 }
 
+pub fn local_day() -> Day { (locale.local_date(Clock.now()) else time.date(Clock.now())).day_number() }
+
 pub view PasteDialog(edit draft: Draft, on.accept: Pasted, on.close) {
-  var today = (locale.local_date(Clock.now()) else time.date(Clock.now())).day_number()
+  var today = local_day()
 
   // These are live values of their own, so that typing a name doesn't read the text again.
   live text = @draft.text
@@ -52,12 +54,7 @@ pub view PasteDialog(edit draft: Draft, on.accept: Pasted, on.close) {
         <label>
           "Station name" <input placeholder="My station" maxlength="60" value={edit @draft.name}/>
         </label>
-        <label>
-          "Written in"
-          <select value={edit @draft.notation}>
-            for choice in Notation.all { <option value={choice.name}>{choice.label}</option> }
-          </select>
-        </label>
+        <NotationField notation={edit @draft.notation}/>
       </div>
       match @attempt {
         :empty => {}
@@ -77,7 +74,16 @@ pub view PasteDialog(edit draft: Draft, on.accept: Pasted, on.close) {
   </dialog.Dialog>
 }
 
-view TextSource(edit text: Text) {
+pub view NotationField(edit notation: Notation) {
+  <label>
+    "Written in"
+    <select value={edit @notation}>
+      for choice in Notation.all { <option value={choice.name}>{choice.label}</option> }
+    </select>
+  </label>
+}
+
+pub view TextSource(edit text: Text) {
   var complaint: Text? = none
 
   action open(files: List<File>) {
@@ -129,7 +135,7 @@ view TextSource(edit text: Text) {
   </uploads.DropZone>
 }
 
-view Preview(sheet: Sheet, notation: Notation) {
+pub view Preview(sheet: Sheet, notation: Notation) {
   live station = Station("", notation.units, sheet.first, sheet.days)
   live sources = [
     (Measure.high, sheet.columns.high),

@@ -1,0 +1,11 @@
+h2, .alert { overflow-wrap: anywhere; }
+
+.joined, .differences {
+  padding: 0.7rem 0.9rem;
+  border-radius: var(--radius);
+  background: var(--muted);
+}
+
+.differences { border-inline-start: 3px solid var(--dry); }
+ul { margin: 0.25rem 0 0; padding-inline-start: 1.1rem; }
+li { margin: 0; }
