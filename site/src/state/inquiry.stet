@@ -64,8 +64,14 @@ pub fn set_tolerance(tolerance: Tolerance) { @tolerance = tolerance }
 
 pub fn set_baseline_start(year: Int?) { @chosen_start = year }
 
+// A longer record could move the opening dates, or bring back dates or a normal that were chosen at
+// another station. This holds on to those that are shown.
+pub fn pin_choices() { (@chosen, @chosen_start) = (@settled_selection, @baseline_start) }
+
+pub fn drop_selection() { @chosen = none }
+
 // Dates that suited one station may mean nothing at the next, which may have only a rain gauge.
 pub fn start_over() {
-  @chosen = none
+  drop_selection()
   @measure = Measure.all.first_where(it => source.station.has_readings(it)) else :mean
 }

@@ -9,7 +9,10 @@ import ./saved { Pasted, Settings }
 pub const first_seed = 2
 
 live settings = storage.slot("settings", Settings { seed: first_seed })
-live pasted = storage.slot<Pasted?>("pasted", none)
+live pasted = storage.slot<Pasted?>("pasted", none, on.outside_change: note_replacement())
+
+// How often the pasted readings have been replaced, as opposed to added to.
+var replacements = 0
 
 pub live seed = @settings.value.seed
 pub live invented_units = @settings.value.units
@@ -25,6 +28,15 @@ pub live station = if @shown_readings is some(readings) {
   invent(@seed, @invented_units)
 }
 
+pub type Identity = pasted(replacements: Int) | invented(seed: Int, units: Units)
+
+// It changes when another station is shown, but not when this one gets more readings.
+pub live identity: Identity = if @shows_pasted {
+  :pasted(@replacements)
+} else {
+  :invented(@seed, @invented_units)
+}
+
 // Real readings open on their latest month, and an invented century on its last July.
 pub live opening_dates = if @shows_pasted {
   Span.between(max(month_around(@station.span.last).first, @station.span.first), @station.span.last)
@@ -34,7 +46,10 @@ pub live opening_dates = if @shows_pasted {
 
 pub fn show_pasted(shows_pasted: Bool) { @settings.change(it => it.shows_pasted = shows_pasted) }
 
+fn note_replacement() { @replacements += 1 }
+
 pub fn use_readings(readings: Pasted) {
+  if @pasted.value != readings { note_replacement() }
   @pasted.set(copy readings)
   show_pasted(true)
 }

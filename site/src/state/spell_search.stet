@@ -15,7 +15,7 @@ live dry = spells_at(source.station, :dry, :under(source.station.units.wet_day))
 
 // A threshold that was chosen in Celsius would be absurd in Fahrenheit, or in another climate.
 task forget_threshold {
-  restart on source.station
+  restart on source.identity
 
   @chosen_degrees = none
 }

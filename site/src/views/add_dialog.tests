@@ -1,5 +1,8 @@
 import test_tabs { BrowserTab, css, open_tab }
-import ./millbrook { add_table, offer, open_with, paste }
+import ../rules/calendar { date_of }
+import ../rules/examples { dates, day }
+import ../rules/ranking { Tolerance }
+import ./millbrook { add_table, offer, open_millbrook, open_with, paste }
 
 with test_tabs
 
@@ -24,7 +27,7 @@ fn figures(tab: BrowserTab) -> List<Text> { tab.texts(css(".measures .figure"))[
 
 test "a gap is filled and the record lengthened, and the same table can't be added again" {
   var text = "date,rain\n2026-06-30,5"
-  for day in [1, 2, 3, 4, 5, 7, 8, 9, 10] { text.add("\n2026-07-{day.zero_pad(2)},0") }
+  for date in [1, 2, 3, 4, 5, 7, 8, 9, 10] { text.add("\n2026-07-{date.zero_pad(2)},0") }
   tab = open_with(text)
   expect tab.count(css(".dry .link")) == 0
 
@@ -182,4 +185,58 @@ test "only a pasted station can be added to, and it keeps its name" {
   expect tab.texts(css(".masthead option"))[0] == "Ames"
   tab.type("Station", "Kestrel Ridge (invented)")
   expect not tab.is_visible("Add readings")
+}
+
+fn choose_threshold(tab: BrowserTab, degrees: Str) {
+  tab.type("Lowest hot high", degrees)
+  tab.press("enter")
+}
+
+test "a gap in 120 years is filled, and all that was chosen stays" {
+  set_time_limit(120s)
+  record = dates("1906-01-01", "2025-12-31")
+  var text = "date,high,low,rain"
+  for number in record.first..=record.last {
+    text.add("\n{date_of(number)},25,15,{if number == day("1950-07-10") { "" } else { "0" }}")
+  }
+
+  tab = open_with(text)
+  tab.type("From", "1950-07-01")
+  tab.type("To", "1950-07-31")
+  tab.type("Missing days allowed", Tolerance.strict.label)
+  tab.type("Normal is", "1961–1990")
+  rank_by(tab, "Rain")
+  choose_threshold(tab, "24")
+  expect tab.texts(css(".headline")) == ["July 1950 can’t be ranked"]
+  chart = tab.name_of(css(".chart"))
+
+  add_table(tab, "date,rain\n1950-07-10,12")
+  expect tab.texts(css(".headline")) == ["July 1950 was the wettest of 120 years"]
+  expect tab.value("Lowest hot high") == "24" and tab.value("Normal is") == "1961"
+  expect tab.name_of(css(".chart")) == chart
+  rank_by(tab, "Temperature")
+  expect tab.value("Missing days allowed") == "strict"
+}
+
+test "a record that now ends later opens on its latest month, by the same measure" {
+  tab = open_millbrook()
+  rank_by(tab, "Night lows")
+  choose_threshold(tab, "24")
+  tab.click("Whole year")
+  tab.click("All")
+  add_table(tab, "date,rain\n2025-07-02,1")
+  expect tab.value("From") == "2025-07-01" and tab.value("To") == "2025-07-02"
+  expect tab.name_of(css(".chart")).ends_with("12 Jan – 12 Jul 2025")
+  expect tab.texts(css(".measures [aria-selected=true] .name")) == ["Night lows"]
+  expect tab.value("Lowest hot high") == "24"
+}
+
+test "a record that now begins earlier has the dates and the normal that were shown" {
+  tab = open_tab("/")
+  tab.type("Normal is", "1961–1990")
+  paste(tab, "date,high\n2026-07-10,20")
+  tab.click("Use these readings")
+  add_table(tab, "date,high\n1960-07-01,21")
+  expect tab.value("From") == "2026-07-10" and tab.value("To") == "2026-07-10"
+  expect tab.value("Normal is") == ""
 }

@@ -67,7 +67,10 @@ view PastedControls(kept: Pasted) {
   var text = ""
 
   fn accept(joined: Pasted) {
+    last = source.station.span.last
+    inquiry.pin_choices()
     if not source.add_readings(joined) { return }
+    if source.station.span.last > last { show_latest_month() }
     @is_adding = false
     @text = ""
   }
@@ -102,6 +105,11 @@ view InventedControls() {
 
 fn start_over() {
   inquiry.start_over()
+  timeline.start_over()
+}
+
+fn show_latest_month() {
+  inquiry.drop_selection()
   timeline.start_over()
 }
 
