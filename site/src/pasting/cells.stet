@@ -12,7 +12,10 @@ pub table Notation | label: Str                                   | units: Units
 pub type Cell = reading(Int) | blank | unreadable | impossible | likely_mark
 
 // The order of a date that ends with its year.
-pub type DateOrder = day_first | month_first
+pub table DateOrder | label: Str {
+  day_first         | "Day-first, so that 4/7/2026 is 4 July"
+  month_first       | "Month-first, so that 4/7/2026 is 7 April"
+}
 
 const blank_words: List<Text> = ["", "m", "na", "n/a", "nan", "null", "-", "--", "---", "*"]
 const blank_numbers = [-9999.0, -999.9, -999.0, -99.99, -99.9, 999.9, 9999.0, 9999.9]

@@ -78,7 +78,13 @@ type Change { column: Int, from: Row, to: Row }
 
 type Reader { layout: Layout, days: Map<Day, Weather> = Map(), problems: List<Problem> = [] }
 
-pub fn read_sheet(text: Str, notation: Notation, today: Day) -> Sheet fails Refusal {
+// `chosen_order` is used only if the dates could be in either order.
+pub fn read_sheet(
+  text: Str,
+  notation: Notation,
+  today: Day,
+  chosen_order: DateOrder? = none,
+) -> Sheet fails Refusal {
   is_spaced = is_split_by_spaces(text)
   var rows = if is_spaced { spaced_rows(text) } else { csv_rows(text) }
   header = take_header(edit rows)
@@ -102,8 +108,7 @@ pub fn read_sheet(text: Str, notation: Notation, today: Day) -> Sheet fails Refu
     }
   }
 
-  order = date_order(dates.map(date => copy date.text)) else fail why_no_order(dates)
-
+  order = order_of(dates, chosen_order)
   flags = flags_in(header, columns)
   stations = station_columns(header)
   layout = Layout { columns, flags, stations, width, fewest_cells, notation, order, today }
@@ -210,6 +215,12 @@ fn labels_of(rows: [Row], layout: Layout, header: [Text]) -> List<Label> {
 
 fn first_naming(rows: [Row], layout: Layout, column: Int) -> Row? {
   rows.first_where(row => row.station(column) != "" and layout.judge(row) is :usable(_))
+}
+
+fn order_of(dates: [WrittenDate], chosen: DateOrder?) -> DateOrder {
+  if date_order(dates.map(date => copy date.text)) is some(order) { return order }
+  refusal = why_no_order(dates)
+  if refusal == :unclear_dates and chosen is some(order) { order } else { fail refusal }
 }
 
 fn why_no_order(dates: [WrittenDate]) -> Refusal {

@@ -214,6 +214,25 @@ test "the lines that are named are the first that need each order" (picks: List<
   )
 }
 
+test "a chosen order settles dates that could be either, and no others" {
+  (chosen_order, either) =
+    each((DateOrder.day_first, "2026-03-01"), (DateOrder.month_first, "2026-01-03"))
+  today = day("2027-01-08")
+  for (written, meant) in [
+    ("1/3/2026", either),
+    ("13/3/2026", "2026-03-13"),
+    ("3/13/2026", "2026-03-13"),
+  ] {
+    expect read_sheet("date,rain\n{written},0", :metric, today, chosen_order: chosen_order).first
+      == day(meant)
+  }
+
+  mixed = "date,rain\n1/3/2026,0\n13/3/2026,0\n3/14/2026,0"
+  expect read_sheet(mixed, :metric, today, chosen_order: chosen_order) fails Refusal.mixed_dates(
+    _, _,
+  )
+}
+
 test "another table's dates don't settle the order of these" {
   expect pasted("date,rain\n4/7/2026,3\ndate,snow\n7/14/2026,0") fails Refusal.unclear_dates
 }

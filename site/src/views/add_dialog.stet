@@ -1,7 +1,7 @@
 // Takes more readings for the kept station, and shows what they'd change before they're added.
 import widgets/dialog
 import ../pasting/addition { Mismatch, add }
-import ../pasting/cells { Notation }
+import ../pasting/cells { DateOrder, Notation }
 import ../pasting/comparison { Difference, compare }
 import ../pasting/sheet { Sheet }
 import ../rules/calendar { Day }
@@ -12,17 +12,25 @@ import ./paste_dialog { Attempt, NotationField, Preview, TextSource, attempt_to_
 
 const most_dates_named = 5
 
-type Outcome = empty | refused(Text) | ready(sheet: Sheet, joined: Pasted)
+type Outcome = empty | needs_order | refused(Text) | ready(sheet: Sheet, joined: Pasted)
 
 pub view AddDialog(kept: Pasted, edit text: Text, on.accept: Pasted, on.close) {
   var today = local_day()
   var notation: Notation = if kept.units == :us { :us } else { :metric }
   var prefers_new = false
+  var order: DateOrder? = none
 
   // It's a live value of its own, so that the tick doesn't read the text again.
-  live attempt = attempt_to_read(@text, @notation, @today)
+  live attempt = attempt_to_read(@text, @notation, @today, order: @order)
   live outcome = outcome_of(kept, @attempt, @notation.units, @prefers_new)
   live can_add = @outcome is :ready(_, joined) and joined.days != kept.days
+
+  // The next table may be written the other way.
+  task forget_order {
+    restart on @text
+
+    @order = none
+  }
 
   fn accept() {
     if @can_add and @outcome is :ready(_, joined) { on.accept(joined) }
@@ -39,8 +47,9 @@ pub view AddDialog(kept: Pasted, edit text: Text, on.accept: Pasted, on.close) {
       <label>
         <input type="checkbox" checked={edit @prefers_new}/>"Use the new readings where they differ"
       </label>
+      if @outcome is :needs_order or @order is not none { <OrderQuestion order={edit @order}/> }
       match @outcome {
-        :empty => {}
+        :empty | :needs_order => {}
         :refused(message) => <p class="alert danger" role="alert">{message}</p>
         :ready(offered, joined) => {
           <Preview sheet={offered} notation={@notation}/>
@@ -63,11 +72,24 @@ fn outcome_of(kept: Pasted, attempt: Attempt, units: Units, prefers_new: Bool) -
     :empty => :empty
     // Whatever else is wrong with the table, mending that wouldn't help.
     _ if units != kept.units => :refused(Mismatch.other_units(kept.units).message())
+    :refused(:unclear_dates) => :needs_order
     :refused(refusal) => :refused(refusal.message())
     :understood(offered) => :ready(offered, add(kept, offered, units, prefers_new) catch mismatch {
       return :refused(mismatch.message())
     })
   }
+}
+
+view OrderQuestion(edit order: DateOrder?) {
+  <fieldset>
+    <legend>"These dates could be day-first or month-first. Which are they?"</legend>
+    for choice in DateOrder.all {
+      <label>
+        <input type="radio" name="order" checked={@order == choice} on.change={@order = choice}/>
+        {choice.label}
+      </label>
+    }
+  </fieldset>
 }
 
 view Changes(kept: Pasted, offered: Sheet, joined: Pasted, prefers_new: Bool) {

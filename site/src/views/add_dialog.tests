@@ -156,6 +156,24 @@ test "a station is remembered over an addition that doesn't name it, and a reloa
   expect tab.is_enabled("Add these readings") and tab.is_visible(warning)
 }
 
+test "dates that could be in either order aren't added until one is chosen" {
+  tab = open_with("date,high\n2026-01-01,20")
+  offer(tab, "date,high\n1/3/2026,21")
+  (day_first, month_first) = (DateOrder.day_first.label, DateOrder.month_first.label)
+  expect not tab.is_checked(day_first) and not tab.is_checked(month_first)
+  expect tab.is_disabled("Add these readings") and tab.count(css(".joined")) == 0
+  tab.click(day_first)
+  expect tab.texts(css(".joined strong")) == ["The record will span 1 Jan 2026 to 1 Mar 2026"]
+
+  tab.type("Readings", "date,high\n13/3/2026,21\n3/14/2026,22")
+  expect tab.has_text(css(".paste .alert"), "are mixed") and not tab.is_visible(day_first)
+  tab.type("Readings", "date,high\n1/4/2026,21")
+  expect not tab.is_checked(day_first) and tab.is_disabled("Add these readings")
+  tab.click(month_first)
+  tab.click("Add these readings")
+  expect tab.value("To") == "2026-01-04"
+}
+
 test "two tabs that add at the same time keep each other's readings" {
   tab = open_with("date,high\n2026-07-01,20")
   other = open_tab("/")

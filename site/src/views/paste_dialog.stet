@@ -4,7 +4,7 @@ import locale
 import time
 import uploads
 import widgets/dialog
-import ../pasting/cells { Notation }
+import ../pasting/cells { DateOrder, Notation }
 import ../pasting/columns { cell_at }
 import ../pasting/sheet { Refusal, Sheet, read_sheet }
 import ../rules/calendar { Day }
@@ -21,9 +21,9 @@ pub data Draft { name: Text = "", notation: Notation = :metric, text: Text = "" 
 
 pub type Attempt = empty | refused(Refusal) | understood(Sheet)
 
-pub fn attempt_to_read(text: Str, notation: Notation, today: Day) -> Attempt {
+pub fn attempt_to_read(text: Str, notation: Notation, today: Day, order: DateOrder? = none) -> Attempt {
   if text.is_blank() { return :empty }
-  :understood(read_sheet(text, notation, today) catch refusal { return :refused(refusal) })
+  :understood(read_sheet(text, notation, today, chosen_order: order) catch refusal { return :refused(refusal) })
 }
 
 pub fn local_day() -> Day { (locale.local_date(Clock.now()) else time.date(Clock.now())).day_number() }
