@@ -14,6 +14,9 @@ live pasted = storage.slot<Pasted?>("pasted", none, on.outside_change: note_repl
 // How often the pasted readings have been replaced, as opposed to added to.
 var replacements = 0
 
+var before_addition: Pasted? = none
+pub live can_undo = @before_addition is not none
+
 pub live seed = @settings.value.seed
 pub live invented_units = @settings.value.units
 pub live pasted_name = @pasted.value.map(readings => copy readings.name)
@@ -46,7 +49,11 @@ pub live opening_dates = if @shows_pasted {
 
 pub fn show_pasted(shows_pasted: Bool) { @settings.change(it => it.shows_pasted = shows_pasted) }
 
-fn note_replacement() { @replacements += 1 }
+// Undoing an earlier addition would now erase newer readings.
+fn note_replacement() {
+  @replacements += 1
+  @before_addition = none
+}
 
 pub fn use_readings(readings: Pasted) {
   if @pasted.value != readings { note_replacement() }
@@ -54,17 +61,32 @@ pub fn use_readings(readings: Pasted) {
   show_pasted(true)
 }
 
-// Returns false, and saves nothing, if another tab has just changed the readings.
+// Returns whether they were added.
 pub fn add_readings(joined: Pasted) -> Bool {
+  before = copy @pasted.value
+  if not amend(joined) { return false }
+  @before_addition = before
+  true
+}
+
+pub fn undo_addition() {
+  if @before_addition.take() is some(before) { _ = amend(before) }
+}
+
+// Returns false, and saves nothing, if another tab has just changed the readings.
+fn amend(readings: Pasted) -> Bool {
   seen = @pasted.value
   @pasted.change(it => {
     if it != seen { return false }
-    it = copy joined
+    it = copy readings
     true
   })
 }
 
-pub fn forget_readings() { @pasted.set(none) }
+pub fn forget_readings() {
+  note_replacement()
+  @pasted.set(none)
+}
 
 pub fn invent_another() { @settings.change(it => it.seed += 1) }
 

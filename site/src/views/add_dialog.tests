@@ -156,6 +156,85 @@ test "a station is remembered over an addition that doesn't name it, and a reloa
   expect tab.is_enabled("Add these readings") and tab.is_visible(warning)
 }
 
+test "a station that was saved without its columns learns one, and forgets it on undoing" {
+  tab = open_tab("/")
+  tab.store(
+    :local,
+    "pasted",
+    `{"name":"Old","units":"metric","first":20635,"days":[[200,null,null]]}`,
+  )
+  tab.store(:local, "settings", `{"shows_pasted":true,"seed":2,"units":"metric"}`)
+  tab.reload()
+  expect tab.has_text(css(".headline"), "1 Jul 2026") and figures(tab) == ["20.0 °C", "–", "–"]
+  offer(tab, "Station,date,high\nNorth,2026-07-02,21")
+  expect tab.is_visible(warning)
+  tab.click("Add these readings")
+
+  south = "Station,date,high\nSouth,2026-07-03,22"
+  offer(tab, south)
+  expect tab.has_text(css(".paste .alert"), "says “South”, but the kept readings are from “North”")
+  expect tab.is_disabled("Add these readings")
+  tab.click("Cancel")
+  tab.click("Undo the addition")
+  offer(tab, south)
+  expect tab.is_enabled("Add these readings") and tab.is_visible(warning)
+}
+
+test "undoing brings back a reading that was replaced, and the record's end" {
+  tab = open_with("date,high,low,rain\n2025-07-01,30,15,2\n2026-07-01,31,16,4")
+  choose_threshold(tab, "24")
+  offer(tab, "date,high,low,rain\n2026-07-01,30,16.04,M\n2026-07-02,25,14,0")
+  tab.click(tick)
+  tab.click("Add these readings")
+  tab.click("Undo the addition")
+  expect tab.value("Lowest hot high") == "24" and tab.is_focused("Add readings")
+  for _ in 0..2 {
+    expect tab.value("To") == "2026-07-01" and tab.is_disabled("Select the dates after")
+    expect figures(tab) == ["31.0 °C", "16.0 °C", "4.0 mm"]
+    tab.reload()
+  }
+}
+
+test "dates that go with an undone addition give way to the latest month, on the chart too" {
+  tab = open_millbrook()
+  chart = tab.name_of(css(".chart"))
+  add_table(tab, "date,rain\n2025-12-02,1")
+  tab.click("Month")
+  tab.click("Undo the addition")
+  expect tab.has_text(css(".headline"), "1–10 Jun 2025") and tab.name_of(css(".chart")) == chart
+}
+
+test "only the latest addition is undone" {
+  tab = open_with("date,high\n2026-07-01,20")
+  add_table(tab, "date,low\n2026-07-01,10")
+  add_table(tab, "date,rain\n2026-07-01,3")
+  tab.click("Undo the addition")
+  expect figures(tab) == ["20.0 °C", "10.0 °C", "–"] and not tab.is_visible("Undo the addition")
+}
+
+type Interruption = visit_invented | paste_again | add_in_other_tab | reload
+
+test "an addition can be undone until the readings change again, or the page is reloaded" {
+  tab = open_with("date,high\n2026-07-01,20")
+  add_table(tab, "date,low\n2026-07-01,10")
+  interruption = each(Interruption.all)
+  match interruption {
+    :visit_invented => {
+      tab.type("Station", "Kestrel Ridge (invented)")
+      expect not tab.is_visible("Undo the addition")
+      tab.type("Station", "My station")
+    }
+    :paste_again => {
+      paste(tab, "date,high\n2026-07-01,25")
+      tab.click("Use these readings")
+    }
+    :add_in_other_tab => add_table(open_tab("/"), "date,rain\n2026-07-01,3")
+    :reload => tab.reload()
+  }
+
+  expect tab.is_visible("Undo the addition") == (interruption == :visit_invented)
+}
+
 test "dates that could be in either order aren't added until one is chosen" {
   tab = open_with("date,high\n2026-01-01,20")
   offer(tab, "date,high\n1/3/2026,21")

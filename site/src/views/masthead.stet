@@ -75,8 +75,18 @@ view PastedControls(kept: Pasted) {
     @text = ""
   }
 
+  fn undo() {
+    selection = inquiry.settled_selection
+    source.undo_addition()
+    if not selection.overlaps(source.station.span) { show_latest_month() }
+    Window.focus("add-readings")
+  }
+
   <button class="ghost" on.click={forget()}><Icon name={icons.trash}/>"Forget"</button>
-  <button on.click={@is_adding = true}><Icon name={icons.plus}/>"Add readings"</button>
+  if source.can_undo {
+    <button class="ghost" on.click={undo()}><Icon name={icons.undo_2}/>"Undo the addition"</button>
+  }
+  <button id="add-readings" on.click={@is_adding = true}><Icon name={icons.plus}/>"Add readings"</button>
   if @is_adding {
     <AddDialog
       kept={kept}
