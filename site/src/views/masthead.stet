@@ -1,6 +1,8 @@
 // The page's title, and the choice of station.
+import browser
 import icons { Icon }
 import widgets/dialog
+import ../pasting/download { as_csv }
 import ../rules/invent { town }
 import ../rules/units { Units }
 import ../state/inquiry
@@ -83,10 +85,15 @@ view PastedControls(kept: Pasted) {
   }
 
   <button class="ghost" on.click={forget()}><Icon name={icons.trash}/>"Forget"</button>
+  <button class="ghost" on.click={Files.download(File([as_csv(kept)], "{kept.name}.csv"))}>
+    <Icon name={icons.download}/>"Download readings"
+  </button>
   if source.can_undo {
     <button class="ghost" on.click={undo()}><Icon name={icons.undo_2}/>"Undo the addition"</button>
   }
-  <button id="add-readings" on.click={@is_adding = true}><Icon name={icons.plus}/>"Add readings"</button>
+  <button id="add-readings" on.click={@is_adding = true}>
+    <Icon name={icons.plus}/>"Add readings"
+  </button>
   if @is_adding {
     <AddDialog
       kept={kept}

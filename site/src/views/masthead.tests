@@ -1,5 +1,6 @@
 import test_tabs { css, open_tab }
-import ./millbrook { open_millbrook, paste }
+import ../pasting/cells { DateOrder }
+import ./millbrook { add_table, offer, open_millbrook, paste }
 
 with test_tabs
 
@@ -51,4 +52,52 @@ test "if another tab replaces the readings, a selection that they don't cover is
   paste(other, "1950-07-01,20,10,3")
   other.click("Use these readings")
   expect tab.has_text(css(".headline"), "1 Jul 1950") and tab.value("From") == "1950-07-01"
+}
+
+test "a joined station is downloaded under its name, and can be pasted back" {
+  tab = open_tab("/")
+  expect not tab.is_visible("Download readings")
+  paste(tab, "Station,date,high,low,rain\n\"Ames, IA\",2026-01-01,30,-4.5,T")
+  tab.type("Written in", "°F and inches")
+  tab.type("Station name", "Ames")
+  tab.click("Use these readings")
+  offer(tab, "date,high,low,rain\n1/3/2026,41,,0.25")
+  expect tab.value("Written in") == "us" and tab.is_disabled("Add these readings")
+  tab.click(DateOrder.month_first.label)
+  tab.click("Add these readings")
+  tab.click("Download readings")
+  file = tab.downloads()[0]
+  expect file.name == "Ames.csv" and file.text() == """
+    Station,Date,High (°F),Low (°F),Rain (in)
+    "Ames, IA",2026-01-01,30.0,-4.5,0.00
+    "Ames, IA",2026-01-02,,,
+    "Ames, IA",2026-01-03,41.0,,0.25
+
+    """
+
+  paste(tab, file.text())
+  tab.type("Written in", "°F and inches")
+  expect tab.count(css(".problems")) == 0
+  tab.click("Use these readings")
+  tab.click("Download readings")
+  expect tab.downloads()[1].text() == file.text()
+}
+
+test "the station's buttons and the dialog for adding fit 320 pixels" {
+  tab = open_tab("/")
+  tab.resize(320, 740)
+  paste(tab, "Station,date,high\nNorth,2026-01-03,20")
+  tab.type("Station name", "W".repeat(60))
+  tab.click("Use these readings")
+  add_table(tab, "date,rain\n2026-01-03,0")
+  expect tab.is_visible("Undo the addition") and not tab.overflows_horizontally(css("html"))
+
+  tab.click("Add readings")
+  for text in ["date,high,low\n1/3/2026,26,22", "Station,date,high\n{"S".repeat(60)},1/3/2026,1"] {
+    tab.type("Readings", text)
+    tab.click(DateOrder.month_first.label)
+    box = tab.bounding_box(css(".paste"))
+    expect box.x >= 0.0 and box.x + box.width <= 320.0
+    expect not tab.overflows_horizontally(css(".paste"))
+  }
 }

@@ -1,0 +1,53 @@
+import random
+import ../rules/examples { day }
+import ./labels { Label }
+import ./sheet { Sheet, read_sheet }
+
+fn pasted_back(kept: Pasted) -> Sheet {
+  read_sheet(as_csv(kept), if kept.units == :us { :us } else { :metric }, day("2027-01-08"))
+}
+
+const two_days = Pasted {
+  name: "Ames",
+  units: :metric,
+  first: day("2026-07-01"),
+  days: [(5, -3, none), (none, none, 1204)],
+}
+
+expect as_csv(two_days)
+  == "Date,High (°C),Low (°C),Rain (mm)\n2026-07-01,0.5,-0.3,\n2026-07-02,,,120.4\n"
+
+test "any readings come back the same, with what the station remembers" (seed: Int, units: Units) {
+  var rng = random.new(seed)
+  var kept = Pasted { ..two_days, units, first: rng.below(100_000) - 90_000 }
+  for _ in 0..rng.below(30) {
+    low = rng.below(1200) - 900
+    var readings: List<Int?> = [low + rng.below(300), low, rng.below(2) * rng.below(8000)]
+    for _ in 0..rng.below(6) { readings[rng.below(3)] = none }
+    kept.days.insert(1, (readings[0], readings[1], readings[2]))
+  }
+
+  for column in ["STATION_ID", "Station name", "WMO station number"] {
+    station = ["007", "Ames, IA", "Québec; \"Nord\" | 2", "2026-07-01"][rng.below(4)]
+    if rng.chance(0.5) { kept.labels.push(Label { column, station }) }
+  }
+
+  sheet = pasted_back(kept)
+  expect Pasted("Ames", units, sheet) == kept and sheet.problems.is_empty()
+}
+
+test "no station's name costs a reading" (name: Text) {
+  station = each(name, "a\nb\nc\nd", "a,b,c,d,e\nf", "a;b;c;d;e;f;g;h", "=1+1")
+  kept = Pasted { ..two_days, labels: [Label { column: "Station", station }] }
+  expect Pasted("Ames", :metric, pasted_back(kept)).days == kept.days
+}
+
+test "a station's name can't run as a formula" {
+  kept = Pasted { ..two_days, labels: [Label { column: "Station", station: "=1+1" }] }
+  expect pasted_back(kept).labels[0].station == "'=1+1"
+}
+
+test "999 mm that came in tenths is written, but is a mark when it's pasted back" {
+  sheet = pasted_back(Pasted { ..two_days, days: [(200, 100, 9990)] })
+  expect sheet.days[0].high == 200 and sheet.days[0].rain is none and sheet.problems.size == 1
+}
