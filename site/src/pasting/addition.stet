@@ -4,6 +4,7 @@ import ../rules/calendar { Day }
 import ../rules/station { Weather }
 import ../rules/units { Units }
 import ../state/saved { Pasted }
+import ./columns { station_column_key }
 import ./joining { is_fair, join }
 import ./labels { Label }
 import ./sheet { Sheet }
@@ -19,8 +20,20 @@ pub fn Mismatch.message(self) -> Text {
 
 pub spec fn are_told_apart(ones: [Label], others: [Label]) -> Bool {
   any one in ones {
-    any other in others { one.shares_column(other) and not one.agrees_with(other) }
+    any other in others {
+      station_column_key(one.column) == station_column_key(other.column)
+        and unicode.name_key(one.station) != unicode.name_key(other.station)
+    }
   }
+}
+
+// Nothing that was said of the station is forgotten, and nothing is made up.
+spec fn has_both(all: [Label], kept: [Label], offered: [Label]) -> Bool {
+  (every label in kept { all.has(label) })
+    and (every label in offered {
+      any known in all { known == label or known.agrees_with(label) }
+    })
+    and every label in all { kept.has(label) or offered.has(label) }
 }
 
 // Returns the station as it will be. `units` are those of the sheet.
@@ -33,14 +46,13 @@ pub fn add(kept: Pasted, sheet: Sheet, units: Units, prefers_new: Bool) -> Paste
     }
   }
 
-  // Nothing that was known about the station is forgotten, and nothing is made up.
   claim if succeeds {
-    (every label in kept.labels { result.labels.has(label) })
-      and (every label in sheet.labels {
-        any known in result.labels { known.agrees_with(label) }
-      })
-      and every label in result.labels { kept.labels.has(label) or sheet.labels.has(label) }
+    result.first == min(kept.first, sheet.first)
+      and result.first + result.days.size
+        == max(kept.first + kept.days.size, sheet.first + sheet.days.size)
   }
+
+  claim if succeeds { has_both(result.labels, kept.labels, sheet.labels) }
 
   if units != kept.units { fail Mismatch.other_units(kept.units) }
   for offered in sheet.labels {
@@ -56,8 +68,20 @@ pub fn add(kept: Pasted, sheet: Sheet, units: Units, prefers_new: Bool) -> Paste
     (joined.high, joined.low, joined.rain)
   })
 
-  unknown = sheet.labels.filter(label => not kept.labels.any(known => known.agrees_with(label)))
-  Pasted { ..kept, first, days, labels: kept.labels + unknown }
+  Pasted { ..kept, first, days, labels: remember(kept.labels, sheet.labels) }
+}
+
+fn remember(kept: [Label], offered: [Label]) -> List<Label> {
+  claim has_both(result, kept, offered)
+
+  var all: List<Label> = kept
+  for at, label in offered {
+    invariant has_both(all, kept, offered[..at])
+
+    if not all.any(known => known.agrees_with(label)) { all.push(label) }
+  }
+
+  all
 }
 
 // This goes by the station that the page shows, before and after.

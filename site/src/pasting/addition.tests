@@ -74,7 +74,7 @@ test "a station that's built by additions is the one that a table of its reading
 }
 
 // Each has the ways to write one name.
-const columns: List<List<Text>> = [
+const column_names: List<List<Text>> = [
   ["Station ID", "STATION_ID", " station id"],
   ["Station", "STATION"],
 ]
@@ -87,7 +87,7 @@ test "a table is refused exactly when a column says otherwise than in any that w
   var rng = random.new(seed), said = Map<Int, Int>(), station: Pasted? = none
   for number in 0..6 {
     var header = "date,rain", line = "{date_of(number)},1", says = Map<Int, Int>()
-    for column, names in columns {
+    for column, names in column_names {
       if rng.chance(0.4) { continue }
       which = [0, 1, 1, 1, 2, 3][rng.below(6)]
       header.add(",{names[rng.below(names.size)]}")

@@ -172,6 +172,20 @@ spec fn Layout.has_one_station(self, rows: [Row]) -> Bool {
   }
 }
 
+// Whatever a station column says in a usable row is among the labels.
+spec fn Layout.is_labeled(self, rows: [Row], header: [Text], found: [Label]) -> Bool {
+  every column in @stations {
+    every row in rows {
+      if @day_of(row) is not none and row.station(column) != "" {
+        any label in found {
+          label.column == cell_at(header, column)
+            and unicode.name_key(label.station) == row.station(column)
+        }
+      }
+    }
+  }
+}
+
 pub spec fn Sheet.on(self, day: Day) -> Weather { @days.get(day - @first) else Weather {} }
 
 fn sheet_of(rows: [Row], layout: Layout, header: [Text]) -> Sheet? {
@@ -179,6 +193,8 @@ fn sheet_of(rows: [Row], layout: Layout, header: [Text]) -> Sheet? {
   claim every day: Day {
     layout.settles(rows, day, if result is some(sheet) { sheet.on(day) } else { Weather {} })
   }
+
+  claim if result is some(sheet) { layout.is_labeled(rows, header, sheet.labels) }
 
   var reader = Reader { layout }
   for at, row in rows {
@@ -207,6 +223,8 @@ fn sheet_of(rows: [Row], layout: Layout, header: [Text]) -> Sheet? {
 }
 
 fn labels_of(rows: [Row], layout: Layout, header: [Text]) -> List<Label> {
+  claim if layout.has_one_station(rows) { layout.is_labeled(rows, header, result) }
+
   layout.stations.filter_map(column => {
     row = try first_naming(rows, layout, column)
     Label { column: cell_at(header, column), station: cell_at(row.cells, column) }

@@ -66,7 +66,9 @@ pub fn set_baseline_start(year: Int?) { @chosen_start = year }
 
 // A longer record could move the opening dates, or bring back dates or a normal that were chosen at
 // another station. This holds on to those that are shown.
-pub fn pin_choices() { (@chosen, @chosen_start) = (@settled_selection, @baseline_start) }
+pub fn pin_choices() {
+  (@chosen, @chosen_start) = (@settled_selection, @baseline_start)
+}
 
 pub fn drop_selection() { @chosen = none }
 

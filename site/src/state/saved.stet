@@ -23,6 +23,8 @@ pub data Pasted {
 pub Pasted is Json
 
 pub fn Pasted.new(name: Str, units: Units, sheet: Sheet) -> Pasted {
+  claim result.labels == sheet.labels
+
   Pasted {
     name,
     units,

@@ -1,4 +1,5 @@
 h2, .alert { overflow-wrap: anywhere; }
+.alert { margin: 0; }
 
 .joined, .differences {
   padding: 0.7rem 0.9rem;

@@ -21,12 +21,21 @@ pub data Draft { name: Text = "", notation: Notation = :metric, text: Text = "" 
 
 pub type Attempt = empty | refused(Refusal) | understood(Sheet)
 
-pub fn attempt_to_read(text: Str, notation: Notation, today: Day, order: DateOrder? = none) -> Attempt {
+pub fn attempt_to_read(
+  text: Str,
+  notation: Notation,
+  today: Day,
+  order: DateOrder? = none,
+) -> Attempt {
   if text.is_blank() { return :empty }
-  :understood(read_sheet(text, notation, today, chosen_order: order) catch refusal { return :refused(refusal) })
+  :understood(read_sheet(text, notation, today, chosen_order: order) catch refusal {
+    return :refused(refusal)
+  })
 }
 
-pub fn local_day() -> Day { (locale.local_date(Clock.now()) else time.date(Clock.now())).day_number() }
+pub fn local_day() -> Day {
+  (locale.local_date(Clock.now()) else time.date(Clock.now())).day_number()
+}
 
 pub view PasteDialog(edit draft: Draft, on.accept: Pasted, on.close) {
   var today = local_day()
