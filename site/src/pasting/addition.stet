@@ -75,9 +75,7 @@ fn remember(kept: [Label], offered: [Label]) -> List<Label> {
   claim has_both(result, kept, offered)
 
   var all: List<Label> = kept
-  for at, label in offered {
-    invariant has_both(all, kept, offered[..at])
-
+  for label in offered {
     if not all.any(known => known.agrees_with(label)) { all.push(label) }
   }
 
