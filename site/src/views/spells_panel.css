@@ -1,3 +1,12 @@
+/* The halves share their rows, so that they stay level though only one has a line above its story. */
+section {
+  display: grid;
+  grid-template: subgrid / minmax(0, 1fr);
+  grid-row: span 4;
+  row-gap: 0;
+  align-items: start;
+}
+
 h2 { display: flex; gap: 0.4rem; align-items: center; }
 h2 :global(svg) { color: var(--leaning); }
 .definition { display: flex; align-items: center; min-height: 2.25rem; }

@@ -9,6 +9,7 @@ import ../state/inquiry
 import ../state/source
 import ../state/spell_search
 import ../state/timeline
+import ../words/dryness_line { dryness_line }
 import ../words/phrases { span_text }
 import ../words/spell_story { length_text, place_among, story_of }
 
@@ -20,24 +21,29 @@ pub view SpellsPanel() {
 
   <div class="panel halves">
     <section class="hot warm" aria-label="Hot spells">
-      <h2><Icon name={icons.flame}/>"Hot spells"</h2>
-      <label class="inline muted definition">
-        "{SpellKind.hot.fewest_days} or more days with a high of at least"
-        <input
-          type="number"
-          aria-label="Lowest hot high"
-          value={spell_search.hot_degrees}
-          on.change={spell_search.set_hot_degrees(value)}
-        />
-        {units.degrees}
-      </label>
+      <div>
+        <h2><Icon name={icons.flame}/>"Hot spells"</h2>
+        <label class="inline muted definition">
+          "{SpellKind.hot.fewest_days} or more days with a high of at least"
+          <input
+            type="number"
+            aria-label="Lowest hot high"
+            value={spell_search.hot_degrees}
+            on.change={spell_search.set_hot_degrees(value)}
+          />
+          {units.degrees}
+        </label>
+      </div>
       <Spells kind={:hot}/>
     </section>
     <section class="dry" aria-label="Dry spells">
-      <h2><Icon name={icons.droplet_off}/>"Dry spells"</h2>
-      <p class="muted definition">
-        "{SpellKind.dry.fewest_days} or more days, each with under {units.show(:rain, units.wet_day)} of rain"
-      </p>
+      <div>
+        <h2><Icon name={icons.droplet_off}/>"Dry spells"</h2>
+        <p class="muted definition">
+          "{SpellKind.dry.fewest_days} or more days, each with under {units.show(:rain, units.wet_day)} of rain"
+        </p>
+        <p class="dryness">{dryness_line(source.station, inquiry.selection.last)}</p>
+      </div>
       <Spells kind={:dry}/>
     </section>
   </div>
