@@ -5,9 +5,12 @@ import ../rules/calendar { date_of }
 import ../rules/units { Quantity, Units }
 import ../state/saved { Pasted }
 
+// Without it, a spreadsheet may garble the "°".
+const byte_order_mark = "\u{feff}"
+
 pub fn as_csv(kept: Pasted) -> Text {
   units = kept.units
-  var text = opening_cells(kept.labels.map(label => one_line(label.column)))
+  var text = byte_order_mark + opening_cells(kept.labels.map(label => one_line(label.column)))
   text.add("Date,High ({units.degrees}),Low ({units.degrees}),Rain ({units.depth})\n")
   stations = opening_cells(kept.labels.map(label => one_line(label.station)))
   for at, (high, low, rain) in kept.days {

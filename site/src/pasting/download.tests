@@ -15,7 +15,7 @@ const two_days = Pasted {
 }
 
 expect as_csv(two_days)
-  == "Date,High (°C),Low (°C),Rain (mm)\n2026-07-01,0.5,-0.3,\n2026-07-02,,,120.4\n"
+  == "\u{feff}Date,High (°C),Low (°C),Rain (mm)\n2026-07-01,0.5,-0.3,\n2026-07-02,,,120.4\n"
 
 test "any readings come back the same, with what the station remembers" (seed: Int, units: Units) {
   var rng = random.new(seed)
@@ -50,4 +50,18 @@ test "a station's name can't run as a formula" {
 test "999 mm that came in tenths is written, but is a mark when it's pasted back" {
   sheet = pasted_back(Pasted { ..two_days, days: [(200, 100, 9990)] })
   expect sheet.days[0].high == 200 and sheet.days[0].rain is none and sheet.problems.size == 1
+}
+
+test "the byte-order mark spoils no first column, even in a second download below the first" {
+  labels: List<Label> = each(
+    [],
+    [Label { column: "Station", station: "North" }],
+    [Label { column: "WMO, station number", station: "7" }],
+  )
+  kept = Pasted { ..two_days, labels }
+  expect Pasted("Ames", :metric, pasted_back(kept)) == kept
+
+  later = Pasted { ..kept, first: kept.first + 2 }
+  sheet = read_sheet(as_csv(kept) + as_csv(later), :metric, day("2027-01-08"))
+  expect Pasted("Ames", :metric, sheet) == Pasted { ..kept, days: kept.days + later.days }
 }

@@ -291,9 +291,11 @@ fn spaced_rows(text: Str) -> List<Row> {
 }
 
 fn csv_rows(text: Str) -> List<Row> {
-  separator = csv.guess_separator(text)
+  // A second file's byte-order mark would hide the quotation mark that opens its first cell.
+  unmarked = text.replace("\n\u{feff}\"", "\n\"")
+  separator = csv.guess_separator(unmarked)
   repaired =
-    csv.repair(text, separator, csv.Leniency { quotes: :allow_bare, trim_around_quotes: true })
+    csv.repair(unmarked, separator, csv.Leniency { quotes: :allow_bare, trim_around_quotes: true })
   var reader = csv.reader(repaired, separator), rows = List<Row>()
   while (reader.next() catch _ { fail Refusal.broken_quotes }) {
     if has_swallowed_row(reader.row, separator) { fail Refusal.broken_quotes }

@@ -1,6 +1,6 @@
 import test_tabs { css, open_tab }
 import ../pasting/cells { DateOrder }
-import ./millbrook { add_table, offer, open_millbrook, paste }
+import ./millbrook { add_table, offer, open_millbrook, open_with, paste }
 
 with test_tabs
 
@@ -68,7 +68,7 @@ test "a joined station is downloaded under its name, and can be pasted back" {
   tab.click("Download readings")
   file = tab.downloads()[0]
   expect file.name == "Ames.csv" and file.text() == """
-    Station,Date,High (°F),Low (°F),Rain (in)
+    \u{feff}Station,Date,High (°F),Low (°F),Rain (in)
     "Ames, IA",2026-01-01,30.0,-4.5,0.00
     "Ames, IA",2026-01-02,,,
     "Ames, IA",2026-01-03,41.0,,0.25
@@ -81,6 +81,29 @@ test "a joined station is downloaded under its name, and can be pasted back" {
   tab.click("Use these readings")
   tab.click("Download readings")
   expect tab.downloads()[1].text() == file.text()
+}
+
+test "a download begins with a byte-order mark, and is the same station when it's opened again" {
+  tab = open_with("Station,date,high,low,rain\nNorth,2026-07-01,20,10,0")
+  tab.click("Download readings")
+  body = tab.downloads()[0].body
+  expect body[..3] == [0xEF, 0xBB, 0xBF]
+  expect body[3..].utf8()
+    == "Station,Date,High (°C),Low (°C),Rain (mm)\nNorth,2026-07-01,20.0,10.0,0.0\n"
+
+  other = open_tab("/", browser: "another")
+  other.click("Paste readings")
+  other.add_file("north.csv", "text/csv", body)
+  other.drop_files(css(".drop-zone"), ["north.csv"])
+  expect other.count(css(".preview")) == 1 and other.count(css(".problems")) == 0
+  other.click("Use these readings")
+  other.click("Download readings")
+  expect other.downloads().last()?.body == body
+  offer(other, "Station,date,high\nSouth,2026-07-02,21")
+  expect other.is_disabled("Add these readings")
+  expect other.texts(css(".paste .alert")) == [
+    "This table is from another station. Its “Station” column says “South”, but the kept readings are from “North”.",
+  ]
 }
 
 test "the station's buttons and the dialog for adding fit 320 pixels" {
