@@ -54,3 +54,43 @@ README.md allows or leaves open each of these. I tried them, and each could misl
 - **The first column that fits may be the wrong one.** With "Night high" before "Day high", the night's is used for the daytime highs.
 - **One blank cell in a repeated line loses the whole date.** `2026-07-01,20,10,5` and `2026-07-01,20,10,` are reported as disagreeing, and the temperatures that they agree on go too.
 - **Still to confirm from the last ticket:** a missing day stops the count of dry days, as README.md describes. I think that's right, since SPEC.md says that a missing day never counts as dry.
+
+## 8 Jan 2027, a second look, at 119fb05
+
+I built the page and used it in Chromium, with real keys, clipboard, mouse and touch. I looked where the review above didn't. The code hasn't changed since then, so its bugs and questions still stand.
+
+- **The rest of the answer.** On three patchy stations I checked 210 runs of dates against a model of my own, with the measure, the allowance and the normal drawn at random: the badge, the place, the normal, the ties, the last warmer or wetter year, the table of years and the years left out. Nothing differed. A year of daily bars matched its readings, read against the axes.
+- **Controls.** 850 random drags, keys, zooms, clicks and resizes, on an invented century, a station of one day, one of two days 327 years apart, one of lows alone and one of summers alone. Nothing crashed or overflowed. Also pinching, sorting, copying, and typing dates and thresholds key by key.
+- **The paste box.** Replacing and lengthening what's already in it, by short and long pastes and by files. The first bug is here.
+
+### Bugs
+
+**1. After a file with Windows line ends is opened, a long paste keeps lines that it should replace, or lands inside the file.**
+
+Make a file with CRLF line ends, as a spreadsheet on Windows saves it: `date,rain`, and then a line such as `2026-01-01,5` for each of 1–27 Jan 2026. Copy a table of over 100 KB: `date,rain`, and then a line such as `2000-01-01,0` for every day of 2000–2025. In both, the last line has a line end too. In **Paste readings**, open the file, select all in the box, and paste.
+
+- **Right:** just the pasted table, since all of the file was selected. That gives "By 31 Dec 2025 it had been dry for at least 9,497 days…", as it does if the file has LF line ends.
+- **What it did:** the file's last two lines stayed, with no problem reported. They're saved as part of the pasted station, and it says "27 Jan 2026 was wet, with 5.0 mm." The box is hidden once it holds so much, so he can't see them. **Add readings** does the same.
+
+A longer file leaves more. With 12.5 mm on each day of 2026, 21 days stayed, and it said of December "At least 262.5 mm fell. That alone beats 26 of the 26 years that are ranked." The only report was "Line 9499: It has no valid date."
+
+Pasting below the file goes wrong too, though README.md says that tables with the same header are all read. With 12.5 mm on each of 1–31 Jan 2026, and the cursor at the end, it read only 1–29 Jan 2026. It lost the whole pasted table as "another table", with 9,500 problems.
+
+**2. If the chosen normal has no temperatures, complete years are drawn as missing, and the coldest is drawn as warm.**
+
+Paste `date,high,low,rain` for every day of 1931–2026, with 0 rain throughout. Leave the temperatures blank until the end of 1960, as at a station that had a rain gauge first. After that the low is 5, and the high is 20, or 10 in 2026. Set "Normal is" to 1931–1960, which the page offers, and zoom to **All**.
+
+- **Right:** 1961–2026 lack no reading, so they aren't shown as missing, and no year is colored as warmer than a normal that doesn't exist. Or the page doesn't offer that normal, or says that it has no temperatures.
+- **What it did:** all 96 stripes and the whole temperature chart are hatched, which the key calls "Missing". Under "December 2026 was the coldest of 66 years", all 66 bars in "The same dates in every year" are in the warm color, 2026's too. The caption still says "The dashed line is normal", but there's no line. The sentences stay true.
+
+He needn't choose it at this station, since a normal that he chose on the invented century carries over to a paste.
+
+### For the owner to decide
+
+- **The normal for a month isn't that month's average,** since it takes in a week on either side. That shows where a season begins sharply. With 20 mm on each day of June to September in 1997–2026, and 0 otherwise, May 2026 is "37.3 mm below the 1997–2026 normal", though it has never rained in May.
+- **A normal needs no least number of years.** A station of just July 2026, with 60 mm on the 1st and 0 after, is "16.5 mm above the 2026 normal". One line from 1 Jan 1927 makes the two Julys of 2025 and 2026 "the 1927–2026 normal". Both get into **Copy this**.
+- **Overlapping periods get the badge as if they were separate years.** On the first invented century, 1947–2026 is "Very unusual" at 0.1 °C above normal, among 21 periods that all share 60 years.
+- **Forget can remove a station that he wasn't asked about.** Leave its question open for North, paste South in another tab, and confirm. South is gone for good. The question names no station.
+- **Another tab can empty Add readings.** Choosing the invented century there closes this tab's dialog, and its text is lost.
+- **A station with highs but no lows has no yearly picture.** Its stripes and its temperatures at **All** are hatched as "Missing", even with **Daytime highs** chosen and a century of them ranked.
+- **A date that doesn't exist ranks other dates.** On the opening page, typing 09 and 31 in "To" ranks 1 Jul – 3 Sep 2026. The message is "Fill in both dates", though both look filled in.
