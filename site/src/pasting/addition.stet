@@ -4,6 +4,7 @@ import ../rules/calendar { Day }
 import ../rules/station { Weather }
 import ../rules/units { Units }
 import ../state/saved { Pasted }
+import ./cells { Notation }
 import ./columns { station_column_key }
 import ./joining { is_fair, join }
 import ./labels { Label }
@@ -36,10 +37,12 @@ spec fn has_both(all: [Label], kept: [Label], offered: [Label]) -> Bool {
     and every label in all { kept.has(label) or offered.has(label) }
 }
 
-// Returns the station as it will be. `units` are those of the sheet.
-pub fn add(kept: Pasted, sheet: Sheet, units: Units, prefers_new: Bool) -> Pasted fails Mismatch {
-  claim fails == (units != kept.units or are_told_apart(kept.labels, sheet.labels))
+// Returns the station as it will be. `notation` is the sheet's.
+pub fn add(kept: Pasted, sheet: Sheet, notation: Notation, prefers_new: Bool) -> Pasted
+    fails Mismatch {
+  claim fails == (notation.units != kept.units or are_told_apart(kept.labels, sheet.labels))
   claim if succeeds { result.name == kept.name and result.units == kept.units }
+  claim if succeeds { result.notation() == notation }
   claim if succeeds {
     every day: Day {
       result.on(day) == join(kept.on(day), sheet.on(day), prefers_new)
@@ -54,7 +57,7 @@ pub fn add(kept: Pasted, sheet: Sheet, units: Units, prefers_new: Bool) -> Paste
 
   claim if succeeds { has_both(result.labels, kept.labels, sheet.labels) }
 
-  if units != kept.units { fail Mismatch.other_units(kept.units) }
+  if notation.units != kept.units { fail Mismatch.other_units(kept.units) }
   for offered in sheet.labels {
     other = kept.labels.first_where(it => it.shares_column(offered) and not it.agrees_with(offered))
     if other is some(known) { fail Mismatch.other_station(known, offered) }
@@ -68,7 +71,8 @@ pub fn add(kept: Pasted, sheet: Sheet, units: Units, prefers_new: Bool) -> Paste
     (joined.high, joined.low, joined.rain)
   })
 
-  Pasted { ..kept, first, days, labels: remember(kept.labels, sheet.labels) }
+  labels = remember(kept.labels, sheet.labels)
+  Pasted { ..kept, first, days, labels, was_last_in_tenths: notation == :tenths }
 }
 
 fn remember(kept: [Label], offered: [Label]) -> List<Label> {
@@ -83,8 +87,14 @@ fn remember(kept: [Label], offered: [Label]) -> List<Label> {
 }
 
 // This goes by the station that the page shows, before and after.
-pub proof fn no_reading_is_lost_or_made_up(kept: Pasted, sheet: Sheet, is_ticked: Bool, day: Day) {
-  claim if add(kept, sheet, kept.units, is_ticked) returns joined {
+pub proof fn no_reading_is_lost_or_made_up(
+  kept: Pasted,
+  sheet: Sheet,
+  notation: Notation,
+  is_ticked: Bool,
+  day: Day,
+) {
+  claim if add(kept, sheet, notation, is_ticked) returns joined {
     if kept.station() returns before {
       if joined.station() returns after {
         is_fair(after.highs.on(day), before.highs.on(day), sheet.on(day).high, is_ticked)
@@ -97,8 +107,14 @@ pub proof fn no_reading_is_lost_or_made_up(kept: Pasted, sheet: Sheet, is_ticked
 
 // A table that's told apart from the station or from an addition stays so. Since this holds at each
 // addition, it holds after any number.
-pub proof fn stations_stay_apart(kept: Pasted, sheet: Sheet, is_ticked: Bool, other: Sheet) {
-  claim if add(kept, sheet, kept.units, is_ticked) returns joined {
+pub proof fn stations_stay_apart(
+  kept: Pasted,
+  sheet: Sheet,
+  notation: Notation,
+  is_ticked: Bool,
+  other: Sheet,
+) {
+  claim if add(kept, sheet, notation, is_ticked) returns joined {
     are_told_apart(joined.labels, other.labels)
       == (are_told_apart(kept.labels, other.labels) or are_told_apart(sheet.labels, other.labels))
   }

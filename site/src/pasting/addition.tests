@@ -20,9 +20,9 @@ test "tenths may be added to a station in °C, and no other units may be mixed" 
   kept = Pasted { ..pasted("date,high\n2026-07-01,20"), units }
   offered = read_sheet("date,high\n2026-07-02,21", notation, day("2027-01-08"))
   if (units == :us) == (notation == :us) {
-    expect add(kept, offered, notation.units, false).days.size == 2
+    expect add(kept, offered, notation, false).days.size == 2
   } else {
-    expect add(kept, offered, notation.units, false) fails Mismatch.other_units(_)
+    expect add(kept, offered, notation, false) fails Mismatch.other_units(_)
   }
 }
 

@@ -33,8 +33,10 @@ test "any readings come back the same, with what the station remembers" (seed: I
   }
 
   sheet = pasted_back(kept)
-  expect Pasted("Ames", units, sheet) == kept and sheet.problems.is_empty()
+  expect Pasted("Ames", kept.notation(), sheet) == kept and sheet.problems.is_empty()
 }
+
+expect as_csv(Pasted { ..two_days, was_last_in_tenths: true }) == as_csv(two_days)
 
 test "no station's name costs a reading" (name: Text) {
   station = each(name, "a\nb\nc\nd", "a,b,c,d,e\nf", "a;b;c;d;e;f;g;h", "=1+1")

@@ -174,7 +174,7 @@ test "any table is read, saved and loaded with each reading in its own place" (
   expect sheet.first == drawn.first and sheet.days == drawn.days
   expect Set.of(sheet.problems.map(problem => problem.line)) == Set.of(drawn.bad_lines)
 
-  station = json.decode<Pasted>(json.encode(Pasted("Ames", notation.units, sheet))).station()
+  station = json.decode<Pasted>(json.encode(Pasted("Ames", notation, sheet))).station()
   expect (station.units == :us) == (notation == :us)
   for at in -1..=drawn.days.size {
     number = drawn.first + at

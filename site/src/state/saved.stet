@@ -1,5 +1,6 @@
 // What's kept in the browser between visits.
 import json { Json }
+import ../pasting/cells { Notation }
 import ../pasting/labels { Label }
 import ../pasting/sheet { Sheet }
 import ../rules/calendar { Day }
@@ -18,20 +19,27 @@ pub data Pasted {
   first: Int where -100_000 <= it <= 100_000,
   days: List<(Temperature?, Temperature?, Reading?)> where not it.is_empty(),
   labels: List<Label> = [],
+  was_last_in_tenths: Bool = false,
 }
 
 pub Pasted is Json
 
-pub fn Pasted.new(name: Str, units: Units, sheet: Sheet) -> Pasted {
-  claim result.labels == sheet.labels
+pub fn Pasted.new(name: Str, notation: Notation, sheet: Sheet) -> Pasted {
+  claim result.labels == sheet.labels and result.notation() == notation
 
   Pasted {
     name,
-    units,
+    units: notation.units,
     first: sheet.first,
     days: sheet.days.map(day => (day.high, day.low, day.rain)),
     labels: sheet.labels,
+    was_last_in_tenths: notation == :tenths,
   }
+}
+
+// Returns what the latest paste or addition was written in.
+pub fn Pasted.notation(self) -> Notation {
+  if @units == :us { :us } else if @was_last_in_tenths { :tenths } else { :metric }
 }
 
 // A day outside the record has no readings.
@@ -45,10 +53,10 @@ pub fn Pasted.station(self) -> Station {
 }
 
 // What's kept gives back each of the sheet's readings, under its own day and measure, and no other.
-pub proof fn station_has_the_sheet(name: Str, units: Units, sheet: Sheet, day: Day) {
-  claim if Pasted(name, units, sheet) returns kept {
+pub proof fn station_has_the_sheet(name: Str, notation: Notation, sheet: Sheet, day: Day) {
+  claim if Pasted(name, notation, sheet) returns kept {
     if kept.station() returns station {
-      station.units == units
+      station.units == notation.units
         and station.highs.on(day) == sheet.on(day).high
         and station.lows.on(day) == sheet.on(day).low
         and station.rain.on(day) == sheet.on(day).rain

@@ -56,7 +56,9 @@ fn note_replacement() {
 }
 
 pub fn use_readings(readings: Pasted) {
-  if @pasted.value != readings { note_replacement() }
+  // The same readings are no replacement, whatever they were written in.
+  kept = @pasted.value.map(it => Pasted { ..it, was_last_in_tenths: readings.was_last_in_tenths })
+  if kept != readings { note_replacement() }
   @pasted.set(copy readings)
   show_pasted(true)
 }

@@ -16,13 +16,13 @@ type Outcome = empty | needs_order | refused(Text) | ready(sheet: Sheet, joined:
 
 pub view AddDialog(kept: Pasted, edit text: Text, on.accept: Pasted, on.close) {
   var today = local_day()
-  var notation: Notation = if kept.units == :us { :us } else { :metric }
+  var notation = kept.notation()
   var prefers_new = false
   var order: DateOrder? = none
 
   // It's a live value of its own, so that the tick doesn't read the text again.
   live attempt = attempt_to_read(@text, @notation, @today, order: @order)
-  live outcome = outcome_of(kept, @attempt, @notation.units, @prefers_new)
+  live outcome = outcome_of(kept, @attempt, @notation, @prefers_new)
   live can_add = @outcome is :ready(_, joined) and joined.days != kept.days
 
   // The next table may be written the other way.
@@ -67,16 +67,19 @@ pub view AddDialog(kept: Pasted, edit text: Text, on.accept: Pasted, on.close) {
   </dialog.Dialog>
 }
 
-fn outcome_of(kept: Pasted, attempt: Attempt, units: Units, prefers_new: Bool) -> Outcome {
+fn outcome_of(kept: Pasted, attempt: Attempt, notation: Notation, prefers_new: Bool) -> Outcome {
   match attempt {
     :empty => :empty
     // Whatever else is wrong with the table, mending that wouldn't help.
-    _ if units != kept.units => :refused(Mismatch.other_units(kept.units).message())
+    _ if notation.units != kept.units => :refused(Mismatch.other_units(kept.units).message())
     :refused(:unclear_dates) => :needs_order
     :refused(refusal) => :refused(refusal.message())
-    :understood(offered) => :ready(offered, add(kept, offered, units, prefers_new) catch mismatch {
-      return :refused(mismatch.message())
-    })
+    :understood(offered) => :ready(
+      offered,
+      add(kept, offered, notation, prefers_new) catch mismatch {
+        return :refused(mismatch.message())
+      },
+    )
   }
 }
 

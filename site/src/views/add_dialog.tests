@@ -72,7 +72,7 @@ test "files of highs, lows and rain are joined, but not one in other units" {
   expect figures(tab) == ["28.0 °C", "16.0 °C", "12.5 mm"]
 
   tab.click("Add readings")
-  expect tab.value("Written in") == "metric"
+  expect tab.value("Written in") == "tenths"
   tab.type("Written in", "°F and inches")
   for text in ["date,high\n2026-07-02,50", "date,high (°C)\n2026-07-02,20"] {
     tab.type("Readings", text)

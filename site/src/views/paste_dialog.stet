@@ -48,7 +48,7 @@ pub view PasteDialog(edit draft: Draft, on.accept: Pasted, on.close) {
   fn accept() {
     :understood(understood) = @attempt else return
     name = if @draft.name.is_blank() { "My station" } else { @draft.name.trim() }
-    on.accept(Pasted(name, @notation.units, understood))
+    on.accept(Pasted(name, @notation, understood))
   }
 
   <dialog.Dialog class="paste" aria-label="Paste a station’s readings" on.close={on.close()}>

@@ -84,3 +84,10 @@ test "a station that was saved before this was kept starts at its units" {
   tab.reload()
   expect starting_choice(tab) == units
 }
+
+test "the same readings in another notation leave an addition to be undone" {
+  tab = open_in(:tenths, "date,rain\n2026-07-01,50")
+  add_table(tab, "date,rain\n2026-07-02,3")
+  paste_in(tab, :metric, "date,rain\n2026-07-01,5\n2026-07-02,0.3")
+  expect tab.is_visible("Undo the addition")
+}
