@@ -337,3 +337,13 @@ test "a record that now begins earlier has the dates and the normal that were sh
   expect tab.value("From") == "2026-07-10" and tab.value("To") == "2026-07-10"
   expect tab.value("Normal is") == ""
 }
+
+test "a column that names inches can't be added to a station in °C" {
+  tab = open_with("date,rain\n2026-06-30,5")
+  tab.click("Add readings")
+  for name in ["Rain (in) 24h", "Rain (in) total", "RAIN (IN/DAY)", "Rain (\")"] {
+    tab.type("Readings", "date,{name}\n2026-07-01,0.5")
+    expect tab.is_disabled("Add these readings")
+    expect tab.has_text(css(".paste .alert"), "A column names other units")
+  }
+}
