@@ -1,4 +1,5 @@
 // What the names of a table's columns say about their figures.
+import random
 import ../rules/examples { day }
 import ../rules/station { Weather }
 import ./cells { Notation }
@@ -28,4 +29,108 @@ test "tenths that a column names aren't read ten times too large" {
 
 test "hundredths of an inch are always refused" {
   expect days_in("date,Rain (1/100 in)\n2026-07-01,2", each(Notation.all)) fails Refusal.other_units
+}
+
+fn pick(edit rng: random.Rng, choices: [Text]) -> Text { choices[rng.below(choices.size)] }
+
+// Returns the notations in which a table is read.
+fn notations_for(text: Str) -> List<Notation> {
+  Notation.all.filter(notation => (not days_in(text, notation).is_empty()) catch refusal {
+    expect refusal == :other_units
+    false
+  })
+}
+
+// Each is a reading, the ways to write one of its units, and whether that's metric.
+const unit_spellings: List<(Text, List<Text>, Bool)> = [
+  ("Rain", ["mm", "millimetres", "mm/day"], true),
+  (
+    "Rain",
+    ["in", "in.", "in/day", "in / 24h", "ins", "inches", "\"", "\u{2033}", "”", "''"],
+    false,
+  ),
+  ("Max", ["°C", "C", "℃", "oC", "deg C"], true),
+  ("Min", ["°F", "F", "℉", "oF", "degF"], false),
+]
+
+// These are whole units, tenths, and anything finer. The # is the unit.
+const scale_spellings: List<List<Text>> = [
+  ["#", "in #"],
+  [
+    "tenths of #", "0.1 #", "0,1 #", "0,10#", ".1 #", "1/10 #", "1 / 10 #", "in 1/10#", "⅒ #",
+    "#/10",
+  ],
+  ["0.01 #", "0,01 #", "1/100 #", "#/100", "0.001 #", "1/1000 #"],
+]
+
+test "however a column's units are spelled and placed, it's read in those and no others" (
+  seed: Int,
+) {
+  var rng = random.new(seed)
+  for (reading, spellings, is_metric) in unit_spellings {
+    for scale, patterns in scale_spellings {
+      var units = pick(edit rng, patterns).replace("#", pick(edit rng, spellings))
+      if rng.chance(0.3) and not units.contains("oF") { units = units.upper_ascii() }
+      units = pick(edit rng, ["(#)", "[#]", "( # )"]).replace("#", units)
+      name = pick(edit rng, ["@ #", "@#", "# @", "@ # 24h", "@ # daily", "Daily @ #, observed"])
+      header = pick(edit rng, ["date;{name}", "date;@\n;#", "date;@\n2026-06-30;5\ndate;@\n;#"])
+      text = "{header.replace("@", reading).replace("#", units)}\n2026-07-01;5"
+      suited: List<Notation> = match (scale, is_metric) {
+        (0, true) => [:metric]
+        (0, false) => [:us]
+        (1, true) => [:tenths]
+        else => []
+      }
+
+      expect (text, notations_for(text)) == (text, suited)
+    }
+  }
+}
+
+test "an \"in\" that leads on to nothing is inches" {
+  name = each(
+    "Rain in",
+    "precip_in",
+    "Rain in (24h)",
+    "Rain, in, total",
+    "Rain in. total",
+    "Rain in/24h",
+  )
+  expect notations_for("date;{name}\n2026-07-01;5") == [:us]
+}
+
+test "an \"in\" that leads on to a unit isn't" {
+  name =
+    each("Rain in mm", "Rain in (mm)", "Rain in 24h (mm)", "Rain.in.mm", "Max in °C", "Max in [°C]")
+  expect notations_for("date;{name}\n2026-07-01;5") == [:metric]
+}
+
+test "words, quotation marks and numbers that only look like units name none" {
+  header = each(
+    "date,Rain in 24h",
+    "date,Rain (in 24 h)",
+    "date,rain_in_total",
+    "date,Max of day",
+    "date,Rain.1",
+    "date,Rain gauge 10",
+    "date;Rain 1/10/2026",
+    "date,Rain “total”",
+    "\"date\" \"rain\"",
+    "date rain\nNote: \"gauge moved\"",
+    "date rain\nAt \"North\"",
+    "date;rain\nMean;0,1",
+  )
+  separator = if header.contains(";") { ";" } else if header.contains(",") { "," } else { " " }
+  expect notations_for("{header}\n2026-07-01{separator}5") == Notation.all
+}
+
+test "a note or a total below the readings isn't a line of units" {
+  aside = each(
+    "Mean;0,1 mm",
+    "Total;10,1 mm",
+    "Note;moved on 1/10",
+    "Note;rain came in (see log)",
+    "Note;a 5\" gauge",
+  )
+  expect days_in("date;rain\n2026-07-01;5\n{aside}", :metric) == [Weather { rain: 50 }]
 }
