@@ -1,6 +1,7 @@
 // Works out which of a table's columns hold what, from the names that weather services give them.
 import unicode
-import ./cells { Notation }
+import ./cells { Notation, read_cell }
+import ./names { has_inch_mark, terms_in }
 
 pub type DateColumns = whole(Int) | split(year: Int, month: Int, day: Int)
 
@@ -81,7 +82,7 @@ fn reading_column(row: [Text], words: Str, other_words: Str) -> Int? {
 
 // Whether a column's name, or the units below it, show that it isn't written in this notation.
 pub fn names_other_units(label: Str, notation: Notation) -> Bool {
-  name = label.replace("℃", " c").replace("℉", " f").replace("in/", "inches ")
+  name = with_degrees_as_letters(label).replace("in/", "inches ")
 
   // A bare 0.1 is a figure, in a line of totals.
   if words_in(name).is_empty() { return false }
@@ -94,6 +95,31 @@ pub fn names_other_units(label: Str, notation: Notation) -> Bool {
     :us => is_metric or is_in_tenths
     :tenths => is_us or (is_metric and not is_in_tenths)
   }
+}
+
+fn with_degrees_as_letters(label: Str) -> Text { label.replace("℃", " c").replace("℉", " f") }
+
+// Puts a word in front of a heading for each unit that it gives by a sign or a fraction.
+pub fn with_units_in_words(label: Str) -> Text {
+  // A bare 0,1 is a figure.
+  if read_cell(label, :temperature, :metric) != :unreadable { return label }
+  var words = if has_sign_for_inches(with_degrees_as_letters(label)) { "inches " } else { "" }
+  for term in terms_in(label) {
+    if term.text == "oF" { words.add("fahrenheit ") }
+    if term.divides_by(10) { words.add("tenths ") }
+    if term.divides_by(100) or term.divides_by(1000) { words.add("hundredths ") }
+  }
+
+  words + label
+}
+
+// An "in" is a plain word only if it leads on to something, as in "Rain in 24h" and "Rain in (mm)".
+fn has_sign_for_inches(label: Str) -> Bool {
+  if not has_only(label, "{precipitation_words} {rain_words} {plain_words} per") { return false }
+  endings = if has_any(label, "{millimeter_words} tenths") { ")]/" } else { ")]/([,;" }
+  has_inch_mark(label) or terms_in(label).any(term => {
+    term.is_word("in") and (term.is_followed_by(endings) or term.after.starts_with(". "))
+  })
 }
 
 fn has_only(name: Str, words: Str) -> Bool {

@@ -105,6 +105,8 @@ test "an \"in\" that leads on to a unit isn't" {
   expect notations_for("date;{name}\n2026-07-01;5") == [:metric]
 }
 
+expect notations_for("date;Max\n;(in ℃)\n2026-07-01;5") == [:metric]
+
 test "words, quotation marks and numbers that only look like units name none" {
   header = each(
     "date,Rain in 24h",

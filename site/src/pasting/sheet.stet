@@ -10,7 +10,7 @@ import ./cells {
 }
 import ./columns {
   Columns, cell_at, date_columns, from_header, is_station_column, names_other_units,
-  station_column_key, station_columns, without_header,
+  station_column_key, station_columns, with_units_in_words, without_header,
 }
 import ./flags { Flag, flags_in, objection }
 import ./labels { Label }
@@ -56,8 +56,9 @@ pub data Sheet {
   problems: List<Problem>,
 }
 
-// A stray row belongs to another table, so nobody knows what its columns hold.
-type Row { line: Int, cells: List<Text>, is_stray: Bool = false }
+// A stray row belongs to another table, so nobody knows what its columns hold. A row is in a
+// table's head if it's a header, or below one with no dated row in between.
+type Row { line: Int, cells: List<Text>, is_stray: Bool = false, is_in_head: Bool = false }
 
 // A row has from `fewest_cells` to `width` cells, or else they may have shifted.
 type Layout {
@@ -92,8 +93,10 @@ pub fn read_sheet(
   if header.is_empty() and not needs_no_header(rows) { fail Refusal.unknown_columns }
   columns = from_header(header) else without_header
   mark_strays(edit rows, header, columns)
-  if has_other_units(header, columns, notation)
-      or rows.any(row => not row.is_stray and has_other_units(row.cells, columns, notation)) {
+  if has_other_units(header, true, columns, notation)
+      or rows.any(
+        row => not row.is_stray and has_other_units(row.cells, row.is_in_head, columns, notation)
+      ) {
     fail Refusal.other_units
   }
 
@@ -348,12 +351,16 @@ fn mark_strays(edit rows: [Row], header: [Text], columns: Columns) {
     }
 
     rows[at].is_stray = is_stray
+    rows[at].is_in_head = is_just_below_header
   }
 }
 
-fn has_other_units(cells: [Text], columns: Columns, notation: Notation) -> Bool {
-  not is_dated(cells, columns)
-    and columns.readings().any(at => names_other_units(cell_at(cells, at), notation))
+// Below the head, "0,1 mm" may be a total and "1/10" a date in a note.
+fn has_other_units(cells: [Text], is_in_head: Bool, columns: Columns, notation: Notation) -> Bool {
+  not is_dated(cells, columns) and columns.readings().any(at => {
+    label = cell_at(cells, at)
+    names_other_units(if is_in_head { with_units_in_words(label) } else { label }, notation)
+  })
 }
 
 fn is_dated(cells: [Text], columns: Columns) -> Bool {
