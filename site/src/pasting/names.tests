@@ -136,3 +136,18 @@ test "a note or a total below the readings isn't a line of units" {
   )
   expect days_in("date;rain\n2026-07-01;5\n{aside}", :metric) == [Weather { rain: 50 }]
 }
+
+test "a week's total, a rate or a percentage isn't taken for the day's reading" {
+  (text, expected) = each(
+    ("date,Rain (mm/hr),Rain (mm)\n2026-07-01,0.5,6", Weather { rain: 60 }),
+    ("date,Precip (%),Precip (mm)\n2026-07-01,20,0", Weather { rain: 0 }),
+    ("date,7-day high,High,6-hour rain\n2026-07-01,30,20,4", Weather { high: 200 }),
+  )
+  expect days_in(text, :metric) == [expected]
+}
+
+test "a name that gives one day is the day's reading" {
+  name = each("24-hour rainfall (mm)", "1-day precip", "Rain (mm/day)", "Rain in mm")
+  expect days_in("date,temperature_2m_max,{name}\n2026-07-01,20,6", :metric)
+    == [Weather { high: 200, rain: 60 }]
+}

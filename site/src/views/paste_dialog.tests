@@ -165,3 +165,19 @@ test "two days' rain isn't ranked as one day's, and breaks no record" {
   expect tab.texts(css(".headline")) == ["3 Jul 2026 can’t be ranked"]
   expect tab.texts(css(".tally")) == ["0 broken and 0 tied, 3 Jul 2026"]
 }
+
+test "a week's total beside the day's rain isn't added up" {
+  tab = open_tab("/")
+  paste(tab, "date,7-day high,High,6-hour rain\n2026-07-01,30,20,4")
+  expect tab.texts(css(".preview li")) == [
+    "Daytime highs: 20.0 to 20.0 °C, from “High”, with 0 missing",
+    "Night lows: no column found",
+    "Rain: no column found",
+  ]
+  tab.type("Readings", "date,Rain,7-day precip\n2026-07-01,6,6\n2026-07-02,0,6\n2026-07-03,0,6")
+  tab.click("Use these readings")
+  expect tab.has_text(css(".details"), "The total rainfall was 6.0 mm")
+  expect tab.is_visible(
+    "By 3 Jul 2026 it had been dry for 2 days, since 6.0 mm fell on 1 Jul 2026."
+  )
+}
