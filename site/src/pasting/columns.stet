@@ -1,7 +1,7 @@
 // Works out which of a table's columns hold what, from the names that weather services give them.
 import unicode
 import ./cells { Notation, read_cell }
-import ./names { has_inch_mark, terms_in }
+import ./names { has_inch_mark, may_be_daily, terms_in }
 
 pub type DateColumns = whole(Int) | split(year: Int, month: Int, day: Int)
 
@@ -41,6 +41,15 @@ pub fn from_header(row: [Text]) -> Columns? {
   columns
 }
 
+// A table of weekly totals has a header too, though none of its columns can be used.
+pub fn is_header(row: [Text]) -> Bool {
+  date_columns(row) is not none and row.any(name => {
+    is_called(name, high_words, temperature_words)
+      or is_called(name, low_words, temperature_words)
+      or is_called(name, "{precipitation_words} rain rainfall", rain_words)
+  })
+}
+
 pub fn date_columns(row: [Text]) -> DateColumns? {
   if column_called(row, "year") is some(year)
       and column_called(row, "month") is some(month)
@@ -75,9 +84,11 @@ fn column_called(row: [Text], wanted: Str) -> Int? {
 }
 
 fn reading_column(row: [Text], words: Str, other_words: Str) -> Int? {
-  row.find_where(
-    name => has_any(name, words) and has_only(name, "{words} {other_words} {plain_words}")
-  )
+  row.find_where(name => is_called(name, words, other_words) and may_be_daily(name))
+}
+
+fn is_called(name: Str, words: Str, other_words: Str) -> Bool {
+  has_any(name, words) and has_only(name, "{words} {other_words} {plain_words}")
 }
 
 // Whether a column's name, or the units below it, show that it isn't written in this notation.

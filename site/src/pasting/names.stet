@@ -31,7 +31,9 @@ fn end_of_term(bytes: [u8], start: Int) -> Int {
   has_bare_point = bytes[start] == '.' and (start == 0 or bytes[start - 1] is ' ' | '(' | '[')
   var end = bytes.skip(start, digits)
   if end == start and not has_bare_point { return start }
-  while end + 1 < bytes.size and bytes[end] is '.' | ',' | '/' and digits.has(bytes[end + 1]) {
+  while end + 1 < bytes.size
+      and bytes[end] is '.' | ',' | '/' | ':'
+      and digits.has(bytes[end + 1]) {
     end = bytes.skip(end + 1, digits)
   }
 
@@ -60,4 +62,53 @@ pub fn has_inch_mark(name: Str) -> Bool {
   plain = name.replace("\u{2033}", "\"").replace("''", "\"").replace("“", "\"").replace("”", "\"")
   plain.count("\"") % 2 == 1
     and not terms_in(plain).any(term => term.before.ends_with("\"") and letters.has(term.text[0]))
+}
+
+// It's false if a name gives days or hours that aren't one day, a rate per hour or a percentage.
+pub fn may_be_daily(name: Str) -> Bool {
+  if name.has('%') or name.contains("％") { return false }
+  terms = terms_in(name)
+  for at, term in terms {
+    if term.is_word("day") and not is_one_day(terms, at) { return false }
+    if term.is_hour() and not is_daily_hour(terms, at) { return false }
+  }
+
+  true
+}
+
+fn Term.is_hour(self) -> Bool { @is_word("h") or @is_word("hr") or @is_word("hour") }
+
+fn count_before(terms: [Term], at: Int) -> Term? {
+  count = try terms.get(at - 1)
+  if letters.has(count.text[0]) { none } else { count }
+}
+
+// A number that's set apart, as in "Rain (0.1/day)", doesn't count days.
+fn is_one_day(terms: [Term], at: Int) -> Bool {
+  count = count_before(terms, at) else return true
+  count.number() == 1.0 or count.is_followed_by("()[]/,;")
+}
+
+// Whether this "h" is that of 24 hours, or of the time at which a day's reading is taken.
+fn is_daily_hour(terms: [Term], at: Int) -> Bool {
+  if terms[at].before.has('/') { return false }
+  next = terms.get(at + 1)?.text else ""
+  count = count_before(terms, at) else return next == "24"
+  is_time_of_day = count.text.has(':')
+    or (count.text.size == 4 and count.text.to_int() is some(time) and time <= 2400)
+    or (terms[at].after.is_empty() and next.size == 2)
+  count.number() == 24.0 or is_time_of_day or ends_a_whole_day(terms, count)
+}
+
+// Whether this is an end of a range such as "0-24h" or "9h-9h".
+fn ends_a_whole_day(terms: [Term], count: Term) -> Bool {
+  others = terms.filter(term => not term.is_hour())
+  for at in 1..others.size {
+    (from, to) = (others[at - 1], others[at])
+    (some(start), some(end)) = (from.number(), to.number()) else continue
+    is_range = to.before.trim() is "-" | "–" and (count == from or count == to)
+    if is_range and (end == start or end == start + 24.0) { return true }
+  }
+
+  false
 }

@@ -205,8 +205,8 @@ test "a rate, a percentage or part of a day is never used" (seed: Int) {
 test "a time of day, a height or another number isn't taken for a period" (seed: Int) {
   var rng = random.new(seed)
   for period in [
-    "day", "/day", "day-1", "/24h", "h24", "0-24h", "9-9h", "09h–09h", "0900 hr", "09:00 h", "7h30",
-    "2026", "(2) day",
+    "day", "/day", "day-1", "/24h", "h24", "24 (hr)", "0-24h", "9-9h", "09h–09h", "0900 hr",
+    "09:00 h", "7h30", "2026", "(2) day",
   ] {
     expect_use(edit rng, period, true)
   }

@@ -9,7 +9,7 @@ import ./cells {
   DateOrder, Notation, date_order, looks_like_date, needs_order, read_cell, read_day,
 }
 import ./columns {
-  Columns, cell_at, date_columns, from_header, is_station_column, names_other_units,
+  Columns, cell_at, date_columns, from_header, is_header, is_station_column, names_other_units,
   station_column_key, station_columns, with_units_in_words, without_header,
 }
 import ./flags { Flag, flags_in, objection }
@@ -342,8 +342,9 @@ fn mark_strays(edit rows: [Row], header: [Text], columns: Columns) {
     cells = rows[at].cells
     if is_dated(cells, columns) {
       is_just_below_header = false
-    } else if from_header(cells) is some(named) {
-      is_stray = named != columns or (not header.is_empty() and names(cells) != names(header))
+    } else if is_header(cells) {
+      is_stray =
+        from_header(cells) != columns or (not header.is_empty() and names(cells) != names(header))
       is_just_below_header = true
     } else if not is_just_below_header and is_heading(cells, columns) {
       // Just below a header, it would only have given the units.
