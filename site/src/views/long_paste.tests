@@ -1,0 +1,50 @@
+// A paste that's too long for the box, which the page has to put in place itself.
+import test_tabs { BrowserTab, css, open_tab }
+import ../rules/calendar { Span, date_of }
+import ../rules/examples { dates }
+import ./millbrook { open_with }
+
+with test_tabs
+
+fn rain_table(record: Span, rain: Str, line_end: Str) -> Text {
+  var text = "date,rain{line_end}"
+  for day in record.first..=record.last { text.add("{date_of(day)},{rain}{line_end}") }
+  text
+}
+
+fn long_table() -> Text { rain_table(dates("2000-01-01", "2025-12-31"), "0", "\n") }
+
+fn open_dialog(is_addition: Bool) -> BrowserTab {
+  tab = if is_addition { open_with("date,rain\n2000-01-01,0") } else { open_tab("/") }
+  tab.click(if is_addition { "Add readings" } else { "Paste readings" })
+  tab
+}
+
+fn open_file(tab: BrowserTab, text: Str) {
+  tab.add_file("gauge.csv", "text/csv", text.bytes)
+  tab.drop_files(css(".drop-zone"), ["gauge.csv"])
+}
+
+test "a long paste over all of a file leaves none of its lines" {
+  set_time_limit(120s)
+  (is_addition, line_end) = (each(false, true), each("\r\n", "\n"))
+  tab = open_dialog(is_addition)
+  open_file(tab, rain_table(dates("2026-01-01", "2026-01-27"), "5", line_end))
+  tab.press_in("Readings", "ctrl+a")
+  tab.paste("Readings", long_table())
+  tab.click(if is_addition { "Add these readings" } else { "Use these readings" })
+  expect tab.texts(css(".dryness")) == [
+    "By 31 Dec 2025 it had been dry for at least 9,497 days, since the readings began on 1 Jan 2000.",
+  ]
+}
+
+test "a long paste below a file is read with it" {
+  set_time_limit(120s)
+  (is_addition, line_end) = (each(false, true), each("\r\n", "\n"))
+  tab = open_dialog(is_addition)
+  open_file(tab, rain_table(dates("2026-01-01", "2026-01-31"), "12.5", line_end))
+  tab.press_in("Readings", "ctrl+end")
+  tab.paste("Readings", long_table())
+  expect tab.texts(css(".preview strong")) == ["From 1 Jan 2000 to 31 Jan 2026"]
+  expect tab.texts(css(".preview li"))[2] == "Rain: 0.0 to 12.5 mm, from “rain”, with 0 missing"
+}
