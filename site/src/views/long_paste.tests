@@ -1,4 +1,5 @@
 // A paste that's too long for the box, which the page has to put in place itself.
+import random
 import test_tabs { BrowserTab, css, open_tab }
 import ../rules/calendar { Span, date_of }
 import ../rules/examples { dates }
@@ -47,4 +48,41 @@ test "a long paste below a file is read with it" {
   tab.paste("Readings", long_table())
   expect tab.texts(css(".preview strong")) == ["From 1 Jan 2000 to 31 Jan 2026"]
   expect tab.texts(css(".preview li"))[2] == "Rain: 0.0 to 12.5 mm, from “rain”, with 0 missing"
+}
+
+fn ended(edit rng: random.Rng, lines: [Text], line_ends: [Text]) -> Text {
+  lines.map(line => "{line}{line_ends[rng.below(line_ends.size)]}").join("")
+}
+
+test "a paste of any length replaces just the selected lines, whatever the line ends" {
+  set_time_limit(120s)
+  every_end: List<Text> = ["\n", "\r\n", "\r"]
+  kind = each(0..4)
+  file_ends: List<Text> = if kind < 3 { [every_end[kind]] } else { every_end }
+  var rng = random.new(kind)
+  tab = open_dialog(false)
+  for pasted_end in every_end {
+    // Accents and a byte-order mark are counted differently in bytes and in characters.
+    mark = ["", "\u{feff}"][rng.below(2)]
+    days = List.filled_by(9, at => "2026-01-0{at + 1},é☂🌧,{at + 1}")
+    file = ended(edit rng, ["{mark}date,note,rain"] + days, file_ends)
+    from = rng.below(10)
+    selected = rng.below(10 - from)
+    for padding in ["", " ".repeat(100_000)] {
+      open_file(tab, file)
+      tab.press_in("Readings", "ctrl+home")
+      for _ in 0..=from { tab.press("down") }
+      for _ in 0..selected { tab.press("shift+down") }
+      tab.paste(
+        "Readings",
+        ended(edit rng, ["2025-12-31,{padding},0", "2026-01-10,,10"], [pasted_end]),
+      )
+      expect tab.texts(css(".preview strong")) == ["From 31 Dec 2025 to 10 Jan 2026"]
+      expect tab.texts(css(".preview li"))[2]
+        == "Rain: 0.0 to 10.0 mm, from “rain”, with {selected} missing"
+      expect tab.count(css(".problems")) == 0
+      if not padding.is_empty() { expect tab.is_visible("{12 - selected} lines are loaded.") }
+      tab.click("Clear")
+    }
+  }
 }
