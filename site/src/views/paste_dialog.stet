@@ -110,11 +110,15 @@ pub view TextSource(edit text: Text) {
     if bytes is some(contents) { @text = contents.utf8_lossy() }
   }
 
-  fn take_long_paste(event: TextEvent) {
+  // The selection counts bytes of what's in the box, where every line ends with LF. So `shown` may
+  // be shorter than the text that a file gave, and the paste gets the line ends that the box would
+  // give it.
+  fn take_long_paste(event: TextEvent, shown: Str) {
     if event.text.size <= most_bytes_in_box { return }
     event.prevent_default()
-    (start, end) = event.selection else (0, @text.size)
-    @text = "{@text.first_bytes(start)}{event.text}{@text.slice(end, @text.size) else ""}"
+    (start, end) = event.selection else (0, shown.size)
+    pasted = event.text.replace("\r\n", "\n").replace("\r", "\n")
+    @text = "{shown[..start]}{pasted}{shown[end..]}"
   }
 
   <uploads.DropZone class="stack" on.files={open(value)}>
@@ -127,7 +131,7 @@ pub view TextSource(edit text: Text) {
         spellcheck="false"
         placeholder="date, high, low, rain\n2026-07-01, 27.5, 15.0, 0\n2026-07-02, 24.1, 16.2, 8.4"
         value={edit @text}
-        on.paste={take_long_paste(event)}
+        on.paste={take_long_paste(event, value)}
       ></textarea>
     }
     <div class="row">
