@@ -1,5 +1,7 @@
-// What's normal for the season. A date's normal comes from all the readings within a week of it, in
-// each year of a baseline, so that one odd day doesn't put a notch in it.
+// What's normal for the season. A single day's normal comes from all the readings within a week of
+// it, in each year of a baseline, so that one odd day doesn't put a notch in it. A run's comes from
+// its own dates, so that a wet June doesn't make May's wetter.
+import big
 import ./calendar { Day, Span, date_of, whole_years }
 import ./series { Series }
 import ./station { Measure, Station }
@@ -12,7 +14,11 @@ const days_before_month = [0, 31, 60, 91, 121, 152, 182, 213, 244, 274, 305, 335
 // A field is none if the baseline has no such reading at that time of year.
 pub data Normal { mean: F64?, high: F64?, low: F64?, rain: F64?, warm_high: Int?, cold_low: Int? }
 
-pub type Normals { by_date: List<Normal> }
+// It's kept as a fraction, so that a run's normal is rounded just once.
+type Average { sum: Int, count: Int }
+
+// `for_runs` has what each date adds to a run, by measure and then by date.
+pub type Normals { by_date: List<Normal>, for_runs: List<List<Average?>> }
 
 // Returns a day's place in a leap year, so that 1 March has the same place in every year.
 fn place_in_year(day: Day) -> Int {
@@ -25,7 +31,21 @@ pub fn Normals.new(station: Station, baseline: Span) -> Normals {
   for day in baseline.first..=baseline.last { days_by_date[place_in_year(day)].push(day) }
   by_date =
     List.filled_by(dates_in_year, place => normal_of(station, days_near(days_by_date, place)))
-  Normals { by_date }
+  for_runs = Measure.all.map(measure => List.filled_by(dates_in_year, place => {
+    average_for_runs(station.series(measure), days_by_date, place)
+  }))
+
+  Normals { by_date, for_runs }
+}
+
+// Only a date that has no reading of its own takes in those near it.
+fn average_for_runs(series: Series, days_by_date: [List<Int>], place: Int) -> Average? {
+  var readings = readings_on(series, days_by_date[place])
+  if readings.is_empty() {
+    readings = readings_on(series, days_near(days_by_date, place))
+  }
+
+  if readings.is_empty() { none } else { Average { sum: readings.sum(), count: readings.size } }
 }
 
 fn days_near(days_by_date: [List<Int>], place: Int) -> List<Int> {
@@ -83,10 +103,25 @@ fn Normal.measure(self, measure: Measure) -> F64? {
 
 // Returns the normal mean temperature or total of rain for a run of dates.
 pub fn Normals.figure(self, measure: Measure, span: Span) -> Int? {
-  var total = 0.0
-  for day in span.first..=span.last { total += try @on(day).measure(measure) }
-  figure = if measure == :rain { total } else { total / F64(span.days()) }
-  figure.round().to_int()
+  if span.days() == 1 {
+    return (try @on(span.first).measure(measure)).round().to_int()
+  }
+
+  var sums_by_count = Map<Int, Int>()
+  for day in span.first..=span.last {
+    Average { sum, count } = try @for_runs[Int(measure)][place_in_year(day)]
+    sums_by_count.get_or_insert(count, 0) += sum
+  }
+
+  // A patchy station's dates have so many different counts that their product outgrows an Int.
+  var numerator = big.Integer.from_int(0), denominator = big.Integer.from_int(1)
+  for count, sum in sums_by_count {
+    numerator = numerator.mul_int(count).add(denominator.mul_int(sum))
+    denominator = denominator.mul_int(count)
+  }
+
+  shares = if measure == :rain { 1 } else { span.days() * measure.readings_a_day }
+  (try numerator.div_rounded(denominator.mul_int(shares), :half_up)).to_int()
 }
 
 // Returns the 30-year periods that weather services use, such as 1991 to 2020, which lie within a

@@ -6,13 +6,14 @@ import ./station { Weather }
 
 const two_years = dates("2001-01-01", "2002-12-31")
 
-test "a reading counts toward the normal for a week each way, even across New Year" {
+test "a reading counts toward a day's normal for a week each way, even across New Year" {
   station = mild_station(two_years, [(only("2002-01-03"), Weather { ..mild, high: 500 })])
   normals = Normals(station, two_years)
   highs =
     ["1999-12-26", "1999-12-27", "2000-01-10", "2000-01-11"].map(it => normals.on(day(it)).high)
   expect highs == [200.0, 210.0, 210.0, 200.0]
-  expect normals.figure(:mean, dates("2001-01-01", "2001-01-10")) == 155
+  expect normals.figure(:mean, only("2001-01-10")) == 155
+  expect normals.figure(:mean, dates("2001-01-01", "2001-01-10")) == 158
   expect Normals(station, dates("2001-01-01", "2001-12-31")).on(day("2002-01-03")).high == 200.0
 }
 

@@ -9,8 +9,13 @@ pub view Method() {
       <ul>
         <li>"A day’s temperature is halfway between its high and its low."</li>
         <li>
-          "A date’s normal is the average of all the readings within a week of it, in the years that you choose. "
-          "About one high in ten is above the pale band, and one low in ten below it."
+          "A single day’s normal is the average of all the readings within a week of it, in the years that you choose. "
+          "So is the band behind the days. About one high in ten is above the pale band, and one low in ten below it."
+        </li>
+        <li>
+          "For two days or more, such as a month or a year, each date’s own readings are averaged over those years. "
+          "The normal is the total of those averages for rain, or their mean for temperature, and is rounded once. "
+          "A date with no reading in those years takes in the week on either side."
         </li>
         <li>
           "Years are ranked by their figures as they’re printed, so two that look the same are a tie."

@@ -1,5 +1,5 @@
 // The normal for a run of dates, wherever the page gives it.
-import test_tabs { BrowserTab, css }
+import test_tabs { BrowserTab, css, open_tab }
 import ../rules/calendar { date_of }
 import ../rules/examples { dates }
 import ./drawings { x_of }
@@ -62,4 +62,17 @@ test "each date is averaged over the years in which it has a reading" {
   tab = open_with("date,rain\n2024-07-01,3\n2024-07-02,6\n2025-07-02,0\n2026-07-01,9\n2026-07-02,3")
   expect first_sentence(tab, "2026-07-01", "2026-07-02")
     == "The total rainfall was 12.0 mm, which is 3.0 mm above the 2024–2026 normal"
+}
+
+test "the small print says how a run's normal differs from a day's" {
+  tab = open_tab("/")
+  tab.click("How the figures are worked out")
+  expect tab.has_text(
+    css("footer"),
+    "A single day’s normal is the average of all the readings within a week",
+  )
+  expect tab.has_text(
+    css("footer"),
+    "For two days or more, such as a month or a year, each date’s own",
+  )
 }
