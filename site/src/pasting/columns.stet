@@ -127,7 +127,7 @@ pub fn with_units_in_words(label: Str) -> Text {
 // An "in" is a plain word only if it leads on to something, as in "Rain in 24h" and "Rain in (mm)".
 fn has_sign_for_inches(label: Str) -> Bool {
   if not has_only(label, "{precipitation_words} {rain_words} {plain_words} per") { return false }
-  endings = if has_any(label, "{millimeter_words} tenths") { ")]/" } else { ")]/([,;" }
+  endings = if has_any(label, "{millimeter_words} tenths") { ")]}/" } else { ")]}/([\{,;" }
   has_inch_mark(label) or terms_in(label).any(term => {
     term.is_word("in") and (term.is_followed_by(endings) or term.after.starts_with(". "))
   })

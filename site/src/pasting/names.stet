@@ -4,7 +4,10 @@
 pub data Term { text: Text, before: Text, after: Text }
 
 pub fn terms_in(name: Str) -> List<Term> {
-  bytes = name.replace("⅒", "1/10").replace(" / ", "/").into_bytes()
+  plain = name.replace("⅒", "1/10").replace("½", "1/2").replace(" / ", "/")
+
+  // The slash in "0.1/24h" means "per", and makes no fraction.
+  bytes = plain.replace("/24", "/ 24").into_bytes()
   var places = List<(Int, Int)>(), at = 0
   while at < bytes.size {
     end = end_of_term(bytes, at)

@@ -71,7 +71,7 @@ test "however a column's units are spelled and placed, it's read in those and no
     for scale, patterns in scale_spellings {
       var units = pick(edit rng, patterns).replace("#", pick(edit rng, spellings))
       if rng.chance(0.3) and not units.contains("oF") { units = units.upper_ascii() }
-      units = pick(edit rng, ["(#)", "[#]", "( # )"]).replace("#", units)
+      units = pick(edit rng, ["(#)", "[#]", "\{#}", "( # )"]).replace("#", units)
       name = pick(edit rng, ["@ #", "@#", "# @", "@ # 24h", "@ # daily", "Daily @ #, observed"])
       header = pick(edit rng, ["date;{name}", "date;@\n;#", "date;@\n2026-06-30;5\ndate;@\n;#"])
       text = "{header.replace("@", reading).replace("#", units)}\n2026-07-01;5"
@@ -105,6 +105,8 @@ test "an \"in\" that leads on to a unit isn't" {
   expect notations_for("date;{name}\n2026-07-01;5") == [:metric]
 }
 
+expect notations_for("date;Rain (0.1/24h)\n2026-07-01;5") == [:tenths]
+expect notations_for("date;Rain (1/10 / 24 h)\n2026-07-01;5") == [:tenths]
 expect notations_for("date;Max\n;(in ℃)\n2026-07-01;5") == [:metric]
 
 test "words, quotation marks and numbers that only look like units name none" {
@@ -196,7 +198,7 @@ test "a rate, a percentage or part of a day is never used" (seed: Int) {
   var rng = random.new(seed)
   for period in [
     "/hr", "/ hour", "h-1", "hr", "24h/h", "/hr 24h", "%", "24h %", "％", "0.5 day", "1/2 day",
-    "2,1 day", "1.24h", "24h 7-day", "h6", "06-18h", "6h-18h",
+    "½ day", "2,1 day", "1.24h", "24h 7-day", "h6", "06-18h", "6h-18h",
   ] {
     expect_use(edit rng, period, false)
   }
