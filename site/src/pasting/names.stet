@@ -31,7 +31,7 @@ const digits = ascii_set("0123456789")
 // It's `start` if no term begins there. A number may begin with its point, but not in "Rain.1".
 fn end_of_term(bytes: [u8], start: Int) -> Int {
   if letters.has(bytes[start]) { return bytes.skip(start, letters) }
-  has_bare_point = bytes[start] == '.' and (start == 0 or bytes[start - 1] is ' ' | '(' | '[')
+  has_bare_point = bytes[start] == '.' and (start == 0 or bytes[start - 1] is ' ' | '(' | '[' | '{')
   var end = bytes.skip(start, digits)
   if end == start and not has_bare_point { return start }
   while end + 1 < bytes.size

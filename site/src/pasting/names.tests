@@ -107,6 +107,7 @@ test "an \"in\" that leads on to a unit isn't" {
 
 expect notations_for("date;Rain (0.1/24h)\n2026-07-01;5") == [:tenths]
 expect notations_for("date;Rain (1/10 / 24 h)\n2026-07-01;5") == [:tenths]
+expect notations_for("date;Rain \{.1 in}\n2026-07-01;5").is_empty()
 expect notations_for("date;Max\n;(in ℃)\n2026-07-01;5") == [:metric]
 
 test "words, quotation marks and numbers that only look like units name none" {
