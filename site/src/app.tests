@@ -1,5 +1,5 @@
 import test_tabs { css, open_tab }
-import ./rules/calendar { date_of }
+import ./pasting/sample_tables { daily_table }
 import ./rules/examples { dates }
 
 with test_tabs
@@ -29,16 +29,10 @@ test "a long answer doesn't push the chart down" {
 
 // Each year is a tenth of a degree warmer than the one before.
 fn long_download() -> Text {
-  record = dates("1869-01-01", "2026-12-31")
-  var text = "STATION,NAME,DATE,PRCP,TMAX,TMIN"
-  for day in record.first..=record.last {
-    date = date_of(day)
-    text.add(
-      "\nUS0001,\"LONG PARK, NY US\",{date},{day.floor_mod(40)},{date.year - 1800},{date.year - 1900}"
-    )
-  }
-
-  text
+  daily_table("STATION,NAME,DATE,PRCP,TMAX,TMIN", dates("1869-01-01", "2026-12-31"), date => {
+    rain = date.day_number().floor_mod(40)
+    "US0001,\"LONG PARK, NY US\",{date},{rain},{date.year - 1800},{date.year - 1900}"
+  })
 }
 
 test "158 years can be opened, kept and brushed" {

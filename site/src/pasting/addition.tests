@@ -1,24 +1,19 @@
 import random
 import ../rules/calendar { date_of }
-import ../rules/examples { day }
 import ./cells { Notation }
-import ./sheet { read_sheet }
-
-fn sheet_from(text: Str) -> Sheet { read_sheet(text, :metric, day("2027-01-08")) }
-
-fn pasted(text: Str) -> Pasted { Pasted("Ames", :metric, sheet_from(text)) }
+import ./sample_tables { sheet_from, station_from }
 
 fn plus(kept: Pasted, text: Str) -> Pasted { add(kept, sheet_from(text), :metric, false) }
 
 test "a record grows at either end, and dates that neither has are missing" {
-  joined = plus(pasted("date,high\n2026-07-03,20"), "date,rain\n2026-07-01,1\n2026-07-05,0")
-  expect joined == pasted("date,high,rain\n2026-07-01,,1\n2026-07-03,20,\n2026-07-05,,0")
+  joined = plus(station_from("date,high\n2026-07-03,20"), "date,rain\n2026-07-01,1\n2026-07-05,0")
+  expect joined == station_from("date,high,rain\n2026-07-01,,1\n2026-07-03,20,\n2026-07-05,,0")
 }
 
 test "tenths may be added to a station in °C, and no other units may be mixed" {
   (units, notation) = (each(Units.all), each(Notation.all))
-  kept = Pasted { ..pasted("date,high\n2026-07-01,20"), units }
-  offered = read_sheet("date,high\n2026-07-02,21", notation, day("2027-01-08"))
+  kept = Pasted { ..station_from("date,high\n2026-07-01,20"), units }
+  offered = sheet_from("date,high\n2026-07-02,21", notation: notation)
   if (units == :us) == (notation == :us) {
     expect add(kept, offered, notation, false).days.size == 2
   } else {
@@ -53,7 +48,7 @@ test "a station that's built by additions is the one that a table of its reading
   seed: Int,
 ) {
   var rng = random.new(seed), model = draw_cells(edit rng)
-  var station = pasted(table_of(model))
+  var station = station_from(table_of(model))
   for _ in 0..4 {
     (offered, is_ticked) = (draw_cells(edit rng), rng.chance(0.5))
     station = add(station, sheet_from(table_of(offered)), :metric, is_ticked)
@@ -69,7 +64,7 @@ test "a station that's built by additions is the one that a table of its reading
     }
 
     // Rankings, spells and records are worked out from a Station alone.
-    expect station.station() == pasted(table_of(model)).station()
+    expect station.station() == station_from(table_of(model)).station()
   }
 }
 
@@ -102,7 +97,7 @@ test "a table is refused exactly when a column says otherwise than in any that w
       continue
     }
 
-    joined = if station is some(kept) { plus(kept, text) } else { pasted(text) }
+    joined = if station is some(kept) { plus(kept, text) } else { station_from(text) }
     for column, which in says { said[column] = which }
     expect joined.labels.size == said.size
     station = joined

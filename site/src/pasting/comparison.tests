@@ -1,12 +1,9 @@
 import ../rules/examples { day }
-import ./sheet { read_sheet }
-
-fn sheet_from(lines: Str) -> Sheet {
-  read_sheet("date,high,low,rain\n{lines}", :metric, day("2027-01-08"))
-}
+import ./sample_tables { sheet_from, station_from }
 
 fn compared(kept: Str, offered: Str, prefers_new: Bool) -> Comparison {
-  compare(Pasted("Ames", :metric, sheet_from(kept)), sheet_from(offered), prefers_new)
+  header = "date,high,low,rain"
+  compare(station_from("{header}\n{kept}"), sheet_from("{header}\n{offered}"), prefers_new)
 }
 
 fn figures(comparison: Comparison) -> List<(Int, Int, Int)> {

@@ -1,11 +1,7 @@
 import random
 import ../rules/examples { day }
 import ./labels { Label }
-import ./sheet { Sheet, read_sheet }
-
-fn pasted_back(kept: Pasted) -> Sheet {
-  read_sheet(as_csv(kept), if kept.units == :us { :us } else { :metric }, day("2027-01-08"))
-}
+import ./sample_tables { sheet_from, station_from }
 
 const two_days = Pasted {
   name: "Ames",
@@ -32,7 +28,7 @@ test "any readings come back the same, with what the station remembers" (seed: I
     if rng.chance(0.5) { kept.labels.push(Label { column, station }) }
   }
 
-  sheet = pasted_back(kept)
+  sheet = sheet_from(as_csv(kept), notation: kept.notation())
   expect Pasted("Ames", kept.notation(), sheet) == kept and sheet.problems.is_empty()
 }
 
@@ -41,16 +37,16 @@ expect as_csv(Pasted { ..two_days, was_last_in_tenths: true }) == as_csv(two_day
 test "no station's name costs a reading" (name: Text) {
   station = each(name, "a\nb\nc\nd", "a,b,c,d,e\nf", "a;b;c;d;e;f;g;h", "=1+1")
   kept = Pasted { ..two_days, labels: [Label { column: "Station", station }] }
-  expect Pasted("Ames", :metric, pasted_back(kept)).days == kept.days
+  expect station_from(as_csv(kept)).days == kept.days
 }
 
 test "a station's name can't run as a formula" {
   kept = Pasted { ..two_days, labels: [Label { column: "Station", station: "=1+1" }] }
-  expect pasted_back(kept).labels[0].station == "'=1+1"
+  expect sheet_from(as_csv(kept)).labels[0].station == "'=1+1"
 }
 
 test "999 mm that came in tenths is written, but is a mark when it's pasted back" {
-  sheet = pasted_back(Pasted { ..two_days, days: [(200, 100, 9990)] })
+  sheet = sheet_from(as_csv(Pasted { ..two_days, days: [(200, 100, 9990)] }))
   expect sheet.days[0].high == 200 and sheet.days[0].rain is none and sheet.problems.size == 1
 }
 
@@ -61,9 +57,9 @@ test "the byte-order mark spoils no first column, even in a second download belo
     [Label { column: "WMO, station number", station: "7" }],
   )
   kept = Pasted { ..two_days, labels }
-  expect Pasted("Ames", :metric, pasted_back(kept)) == kept
+  expect station_from(as_csv(kept)) == kept
 
   later = Pasted { ..kept, first: kept.first + 2 }
-  sheet = read_sheet(as_csv(kept) + as_csv(later), :metric, day("2027-01-08"))
-  expect Pasted("Ames", :metric, sheet) == Pasted { ..kept, days: kept.days + later.days }
+  expect station_from(as_csv(kept) + as_csv(later))
+    == Pasted { ..kept, days: kept.days + later.days }
 }

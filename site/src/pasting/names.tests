@@ -1,19 +1,15 @@
 // What the names of a table's columns say about their figures.
 import random
-import ../rules/examples { day }
 import ../rules/station { Weather }
 import ./cells { Notation }
-import ./sheet { Refusal, read_sheet }
-
-fn days_in(text: Str, notation: Notation) -> List<Weather> {
-  read_sheet(text, notation, day("2027-01-08")).days
-}
+import ./sample_tables { sheet_from }
+import ./sheet { Refusal }
 
 test "inches that a column names aren't read as millimeters" {
   name = each("Rain (in) 24h", "Rain (in) total", "RAIN (IN/DAY)", "Rain (\")")
   text = "date,{name}\n2026-07-01,0.5"
-  expect days_in(text, :us) == [Weather { rain: 50 }]
-  expect days_in(text, each(Notation.metric, :tenths)) fails Refusal.other_units
+  expect sheet_from(text, notation: :us).days == [Weather { rain: 50 }]
+  expect sheet_from(text, notation: each(Notation.metric, :tenths)) fails Refusal.other_units
 }
 
 test "tenths that a column names aren't read ten times too large" {
@@ -23,22 +19,27 @@ test "tenths that a column names aren't read ten times too large" {
     ("Max (1/10 °C)", [Weather { high: 5 }, Weather { high: 84 }]),
   )
   text = "date;{name}\n2026-07-01;5\n2026-07-02;84"
-  expect days_in(text, :tenths) == expected
-  expect days_in(text, each(Notation.metric, :us)) fails Refusal.other_units
+  expect sheet_from(text, notation: :tenths).days == expected
+  expect sheet_from(text, notation: each(Notation.metric, :us)) fails Refusal.other_units
 }
 
 test "hundredths of an inch are always refused" {
-  expect days_in("date,Rain (1/100 in)\n2026-07-01,2", each(Notation.all)) fails Refusal.other_units
+  expect sheet_from(
+    "date,Rain (1/100 in)\n2026-07-01,2",
+    notation: each(Notation.all),
+  ) fails Refusal.other_units
 }
 
 fn pick(edit rng: random.Rng, choices: [Text]) -> Text { choices[rng.below(choices.size)] }
 
 // Returns the notations in which a table is read.
 fn notations_for(text: Str) -> List<Notation> {
-  Notation.all.filter(notation => (not days_in(text, notation).is_empty()) catch refusal {
-    expect refusal == :other_units
-    false
-  })
+  Notation.all.filter(
+    notation => (not sheet_from(text, notation: notation).days.is_empty()) catch refusal {
+      expect refusal == :other_units
+      false
+    }
+  )
 }
 
 // Each is a reading, the ways to write one of its units, and whether that's metric.
@@ -137,7 +138,7 @@ test "a note or a total below the readings isn't a line of units" {
     "Note;rain came in (see log)",
     "Note;a 5\" gauge",
   )
-  expect days_in("date;rain\n2026-07-01;5\n{aside}", :metric) == [Weather { rain: 50 }]
+  expect sheet_from("date;rain\n2026-07-01;5\n{aside}").days == [Weather { rain: 50 }]
 }
 
 test "a week's total, a rate or a percentage isn't taken for the day's reading" {
@@ -146,12 +147,12 @@ test "a week's total, a rate or a percentage isn't taken for the day's reading" 
     ("date,Precip (%),Precip (mm)\n2026-07-01,20,0", Weather { rain: 0 }),
     ("date,7-day high,High,6-hour rain\n2026-07-01,30,20,4", Weather { high: 200 }),
   )
-  expect days_in(text, :metric) == [expected]
+  expect sheet_from(text).days == [expected]
 }
 
 test "a name that gives one day is the day's reading" {
   name = each("24-hour rainfall (mm)", "1-day precip", "Rain (mm/day)", "Rain in mm")
-  expect days_in("date,temperature_2m_max,{name}\n2026-07-01,20,6", :metric)
+  expect sheet_from("date,temperature_2m_max,{name}\n2026-07-01,20,6").days
     == [Weather { high: 200, rain: 60 }]
 }
 
@@ -170,18 +171,18 @@ fn expect_use(edit rng: random.Rng, period: Str, is_daily: Bool) {
   if rng.chance(0.3) { name = name.upper_ascii() }
   alone = "date;{name}\n2026-07-01;6"
   if is_daily {
-    expect days_in(alone, :metric) == [own]
+    expect sheet_from(alone).days == [own]
     return
   }
 
-  expect days_in(alone, :metric) fails Refusal.unknown_columns
+  expect sheet_from(alone) fails Refusal.unknown_columns
   plain = pick(edit rng, names)
-  expect days_in("date;{name};{plain}\n2026-07-01;9;6", :metric) == [own]
-  expect days_in("date;{plain};{name}\n2026-07-01;6;9", :metric) == [own]
+  expect sheet_from("date;{name};{plain}\n2026-07-01;9;6").days == [own]
+  expect sheet_from("date;{plain};{name}\n2026-07-01;6;9").days == [own]
 
   // Nor are its lines read under another table's header.
-  expect days_in("date;{plain}\n2026-06-30;6\n{alone}", :metric) == [own]
-  expect days_in("date;{plain}\n{alone}", :metric) fails Refusal.no_readings
+  expect sheet_from("date;{plain}\n2026-06-30;6\n{alone}").days == [own]
+  expect sheet_from("date;{plain}\n{alone}") fails Refusal.no_readings
 }
 
 test "a column for so many days or hours is used exactly when they make one day" (seed: Int) {

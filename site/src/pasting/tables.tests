@@ -7,7 +7,7 @@ import ../rules/examples { day }
 import ../rules/station { Weather }
 import ../state/saved { Pasted }
 import ./cells { Notation }
-import ./sheet { read_sheet }
+import ./sample_tables { sheet_from }
 
 type DateStyle = dashed | packed | timed | day_first | month_first | split
 type Field = date | year | month | day | high | low | rain | decoy
@@ -170,7 +170,7 @@ test "any table is read, saved and loaded with each reading in its own place" (
   notation: Notation,
 ) {
   drawn = draw_table(seed, notation, 1 + seed.floor_mod(40))
-  sheet = read_sheet(drawn.text, notation, day("2027-01-08"))
+  sheet = sheet_from(drawn.text, notation: notation)
   expect sheet.first == drawn.first and sheet.days == drawn.days
   expect Set.of(sheet.problems.map(problem => problem.line)) == Set.of(drawn.bad_lines)
 
@@ -190,7 +190,7 @@ test "any table is read, saved and loaded with each reading in its own place" (
 
 // Damage may cost readings if the reader is told, but it may never change one or add one.
 fn expect_no_false_reading(drawn: Table, damaged: Str) {
-  sheet = read_sheet(damaged, drawn.style.notation, day("2027-01-08"))
+  sheet = sheet_from(damaged, notation: drawn.style.notation)
   for at, found in sheet.days {
     truth = drawn.days.get(sheet.first + at - drawn.first) else Weather {}
     expect found.high is none or found.high == truth.high
@@ -306,7 +306,7 @@ test "a doubtful flag costs its own reading, and no other" (seed: Int) {
     lost += readings[..3].count(reading => reading is none)
   }
 
-  sheet = read_sheet(text, :metric, day("2027-01-08"))
+  sheet = sheet_from(text)
   expect sheet.days == expected and sheet.problems.size == lost
 }
 
@@ -352,7 +352,7 @@ test "a period that isn't one day costs its own reading, and no other" (seed: In
     expected.push(Weather { high: readings[0], low: readings[1], rain: readings[2] })
   }
 
-  sheet = read_sheet(text, :metric, day("2027-01-08"))
+  sheet = sheet_from(text)
   expect sheet.days == expected and sheet.problems.map(problem => problem.line) == reported
 }
 
@@ -366,7 +366,7 @@ test "a date that's given several times is kept only if every line agrees" (
     text.add("\n1970-01-0{if is_third { 3 } else { 2 }},{["0", "5", "", "lots"][Int(entry)]}")
   }
 
-  sheet = read_sheet(text, :metric, day("2027-01-08"))
+  sheet = sheet_from(text)
   for at, wanted in [false, true] {
     given = Set.of(entries.filter(it => it.0 == wanted).map(it => it.1))
     expected: Int? = if given == Set.of([Entry.dry]) {
@@ -427,9 +427,9 @@ test "a table is refused exactly when its usable lines are from two stations" (s
 
   text = rows.map(cells => order.map(at => copy cells[at]).join(",")).join("\n")
   if [0, 1].any(column => seen.has((column, 1)) and seen.has((column, 2))) {
-    expect read_sheet(text, :metric, day("2027-01-08")) fails _
+    expect sheet_from(text) fails _
   } else {
-    sheet = read_sheet(text, :metric, day("2027-01-08"))
+    sheet = sheet_from(text)
     expect sheet.days.count(it => it.rain == 30) == usable
   }
 }

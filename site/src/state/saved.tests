@@ -1,9 +1,9 @@
-import ../pasting/sheet { read_sheet }
+import ../pasting/sample_tables { station_from }
 import ../rules/examples { day }
 
 test "a station remembers its station columns when it's saved and loaded" {
-  sheet = read_sheet("Station,date,high\nAmes,2026-07-01,20", :metric, day("2027-01-08"))
-  expect json.decode<Pasted>(json.encode(Pasted("Home", :metric, sheet))).labels
+  kept = station_from("Station,date,high\nAmes,2026-07-01,20")
+  expect json.decode<Pasted>(json.encode(kept)).labels
     == [Label { column: "Station", station: "Ames" }]
 }
 

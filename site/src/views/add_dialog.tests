@@ -1,6 +1,6 @@
 import test_tabs { BrowserTab, css, open_tab }
-import ../rules/calendar { date_of }
-import ../rules/examples { dates, day }
+import ../pasting/sample_tables { daily_table }
+import ../rules/examples { dates }
 import ../rules/ranking { Tolerance }
 import ./millbrook { add_table, offer, open_millbrook, open_with, paste }
 
@@ -291,13 +291,10 @@ fn choose_threshold(tab: BrowserTab, degrees: Str) {
 
 test "a gap in 120 years is filled, and all that was chosen stays" {
   set_time_limit(120s)
-  record = dates("1906-01-01", "2025-12-31")
-  var text = "date,high,low,rain"
-  for number in record.first..=record.last {
-    text.add("\n{date_of(number)},25,15,{if number == day("1950-07-10") { "" } else { "0" }}")
-  }
+  tab = open_with(daily_table("date,high,low,rain", dates("1906-01-01", "2025-12-31"), date => {
+    "{date},25,15,{if "{date}" == "1950-07-10" { "" } else { "0" }}"
+  }))
 
-  tab = open_with(text)
   tab.type("From", "1950-07-01")
   tab.type("To", "1950-07-31")
   tab.type("Missing days allowed", Tolerance.strict.label)

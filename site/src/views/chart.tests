@@ -1,5 +1,5 @@
 import test_tabs { BrowserTab, css, open_tab }
-import ../rules/calendar { date_of }
+import ../pasting/sample_tables { daily_table }
 import ../rules/examples { dates }
 import ./drawings { x_of }
 import ./millbrook { first_view, open_millbrook, paste }
@@ -13,9 +13,8 @@ fn point_at(tab: BrowserTab, date: Str) {
 fn selected(tab: BrowserTab) -> Text { tab.texts(css(".selection-label")).join("") }
 
 test "a station that ends on 6 January opens with that day near the right-hand edge" {
-  record = dates("2020-01-01", "2026-01-06")
   tab = open_tab("/")
-  paste(tab, List.filled_by(record.days(), at => "{date_of(record.first + at)},20,10,2").join("\n"))
+  paste(tab, daily_table("", dates("2020-01-01", "2026-01-06"), date => "{date},20,10,2"))
   tab.click("Use these readings")
   for _ in 0..2 {
     expect selected(tab) == "1–6 Jan 2026"

@@ -1,6 +1,7 @@
 // The line above the dry spells' story.
 import test_tabs { BrowserTab, css, open_tab }
-import ../rules/calendar { Day, Span, date_of }
+import ../pasting/sample_tables { daily_table }
+import ../rules/calendar { Day, Span }
 import ../rules/examples { dates, day }
 import ../rules/station { Measure }
 import ./drawings { x_of }
@@ -20,12 +21,9 @@ fn line_for(tab: BrowserTab, from: Str, to: Str) -> Text {
 }
 
 fn one_wet_day(record: Span, wet: Day, rain: Int) -> Text {
-  var text = "date,rain"
-  for number in record.first..=record.last {
-    text.add("\n{date_of(number)},{if number == wet { rain } else { 0 }}")
-  }
-
-  text
+  daily_table("date,rain", record, date => {
+    "{date},{if date.day_number() == wet { rain } else { 0 }}"
+  })
 }
 
 fn open_dry_july() -> BrowserTab {

@@ -1,16 +1,15 @@
 // A paste that's too long for the box, which the page has to put in place itself.
 import random
 import test_tabs { BrowserTab, css, open_tab }
-import ../rules/calendar { Span, date_of }
+import ../pasting/sample_tables { daily_table }
+import ../rules/calendar { Span }
 import ../rules/examples { dates }
 import ./millbrook { open_with }
 
 with test_tabs
 
 fn rain_table(record: Span, rain: Str, line_end: Str) -> Text {
-  var text = "date,rain{line_end}"
-  for day in record.first..=record.last { text.add("{date_of(day)},{rain}{line_end}") }
-  text
+  daily_table("date,rain", record, date => "{date},{rain}").replace("\n", line_end) + line_end
 }
 
 fn long_table() -> Text { rain_table(dates("2000-01-01", "2025-12-31"), "0", "\n") }

@@ -1,7 +1,7 @@
 // A small station for the page tests, whose answers can be worked out by hand. It runs from 2020 to
 // 10 June 2025. Every day has a high of 20, a low of 10 and 2 mm of rain, apart from those below.
 import test_tabs { BrowserTab, open_tab }
-import ../rules/calendar { date_of }
+import ../pasting/sample_tables { daily_table }
 import ../rules/examples { dates }
 
 // The days that are on the chart when the readings have just been pasted.
@@ -25,14 +25,11 @@ const exceptions: List<(Text, Text, Text)> = [
 ]
 
 fn readings() -> Text {
-  record = dates("2020-01-01", "2025-06-10")
-  var text = "date,high,low,rain"
-  for day in record.first..=record.last {
+  daily_table("date,high,low,rain", dates("2020-01-01", "2025-06-10"), date => {
+    day = date.day_number()
     exception = exceptions.first_where(((first, last, _)) => dates(first, last).has(day))
-    text.add("\n{date_of(day)},{if exception is some((_, _, cells)) { cells } else { "20,10,2" }}")
-  }
-
-  text
+    "{date},{if exception is some((_, _, cells)) { cells } else { "20,10,2" }}"
+  })
 }
 
 pub fn paste(tab: BrowserTab, text: Str) {

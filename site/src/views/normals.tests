@@ -1,6 +1,6 @@
 // The normal for a run of dates, wherever the page gives it.
 import test_tabs { BrowserTab, css, open_tab }
-import ../rules/calendar { date_of }
+import ../pasting/sample_tables { daily_table }
 import ../rules/examples { dates }
 import ./drawings { x_of }
 import ./millbrook { open_with }
@@ -15,13 +15,10 @@ fn first_sentence(tab: BrowserTab, from: Str, to: Str) -> Text {
 
 test "a month in which it has never rained is normal when it's dry" {
   set_time_limit(120s)
-  record = dates("1997-01-01", "2026-12-31")
-  var text = "date,rain"
-  for day in record.first..=record.last {
-    text.add("\n{date_of(day)},{if 6 <= date_of(day).month <= 9 { 20 } else { 0 }}")
-  }
+  tab = open_with(daily_table("date,rain", dates("1997-01-01", "2026-12-31"), date => {
+    "{date},{if 6 <= date.month <= 9 { 20 } else { 0 }}"
+  }))
 
-  tab = open_with(text)
   for (from, to, comparison) in [
     ("2026-05-31", "2026-05-31", "0.0 mm, which is 9.3 mm below"),
     ("2026-05-30", "2026-05-31", "0.0 mm, the same as"),
@@ -46,13 +43,10 @@ test "a month in which it has never rained is normal when it's dry" {
 }
 
 test "a warm July's normal leaves out June and August" {
-  record = dates("2024-01-01", "2026-12-31")
-  var text = "date,high,low"
-  for day in record.first..=record.last {
-    date = date_of(day)
+  text = daily_table("date,high,low", dates("2024-01-01", "2026-12-31"), date => {
     low = if date.month != 7 { 10 } else if date.year == 2026 { 23 } else { 20 }
-    text.add("\n{date},{low + 10},{low}")
-  }
+    "{date},{low + 10},{low}"
+  })
 
   expect first_sentence(open_with(text), "2026-07-01", "2026-07-31")
     == "The mean temperature was 28.0 °C, which is 2.0 °C above the 2024–2026 normal"

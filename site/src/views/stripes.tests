@@ -1,19 +1,17 @@
 import test_tabs { css, open_tab }
-import ../rules/calendar { date_of, year_of }
+import ../pasting/sample_tables { daily_table }
 import ../rules/examples { dates }
 import ./millbrook { paste }
 
 with test_tabs
 
 test "the stripes and the years' bars show a cold year, a normal one and a warm one" {
-  record = dates("2001-01-01", "2003-12-31")
-  var text = ""
-  for day in record.first..=record.last {
-    text.add("{date_of(day)},{18 + 2 * (year_of(day) - 2001)},10,0\n")
-  }
+  text = daily_table("", dates("2001-01-01", "2003-12-31"), date => {
+    "{date},{18 + 2 * (date.year - 2001)},10,0"
+  })
 
   tab = open_tab("/")
-  paste(tab, text)
+  paste(tab, "{text}\n")
   tab.click("Use these readings")
   shades =
     [1, 2, 3].map(nth => tab.attribute(css(".stripes i:nth-of-type({nth})"), "class") else "")
