@@ -1,6 +1,7 @@
 import test_tabs { css, open_tab }
 import ./pasting/sample_tables { daily_table }
 import ./rules/examples { dates }
+import ./views/page_steps { rank_by, select_dates }
 
 with test_tabs
 
@@ -21,9 +22,8 @@ test "the page fits a phone" {
 test "a long answer doesn't push the chart down" {
   tab = open_tab("/")
   top = tab.bounding_box(css(".chart")).y
-  tab.click(css("[role=tab]", showing: "Daytime highs"))
-  tab.type("From", "1969-11-21")
-  tab.type("To", "1970-02-21")
+  rank_by(tab, "Daytime highs")
+  select_dates(tab, "1969-11-21", "1970-02-21")
   expect tab.bounding_box(css(".chart")).y == top
 }
 

@@ -2,7 +2,10 @@ import test_tabs { BrowserTab, css, open_tab }
 import ../pasting/sample_tables { daily_table }
 import ../rules/examples { dates }
 import ../rules/ranking { Tolerance }
-import ./millbrook { add_table, offer, open_millbrook, open_with, paste }
+import ./millbrook { open_millbrook }
+import ./page_steps {
+  add_table, choose_threshold, offer, open_saved, open_with, rank_by, select_dates, use_table,
+}
 
 with test_tabs
 
@@ -19,8 +22,6 @@ fn counts(tab: BrowserTab) -> List<Text> {
 fn counted(new: Int, same: Int, different: Int) -> Text {
   "{new} new, {same} the same, {different} different"
 }
-
-fn rank_by(tab: BrowserTab, measure: Str) { tab.click(css("[role=tab]", showing: measure)) }
 
 // Returns the selected dates' high, low and rain.
 fn figures(tab: BrowserTab) -> List<Text> { tab.texts(css(".measures .figure"))[1..] }
@@ -60,9 +61,7 @@ test "a gap is filled and the record lengthened, and the same table can't be add
 test "files of highs, lows and rain are joined, but not one in other units" {
   tab = open_with("date,high\n2025-07-01,30\n2026-07-01,28")
   add_table(tab, "date,low\n2024-07-01,9\n2025-07-01,10\n2026-07-01,16")
-  offer(tab, "date,prcp\n2025-07-01,0\n2026-07-01,125")
-  tab.type("Written in", "Tenths of °C and of millimeters (raw GHCN)")
-  tab.click("Add these readings")
+  add_table(tab, "date,prcp\n2025-07-01,0\n2026-07-01,125", notation: :tenths)
   rank_by(tab, "Temperature")
   expect tab.texts(css(".headline")) == ["1 Jul 2026 was the warmest of 2 years"]
   expect tab.has_text(css(".details"), "was 22.0 °C")
@@ -157,14 +156,7 @@ test "a station is remembered over an addition that doesn't name it, and a reloa
 }
 
 test "a station that was saved without its columns learns one, and forgets it on undoing" {
-  tab = open_tab("/")
-  tab.store(
-    :local,
-    "pasted",
-    `{"name":"Old","units":"metric","first":20635,"days":[[200,null,null]]}`,
-  )
-  tab.store(:local, "settings", `{"shows_pasted":true,"seed":2,"units":"metric"}`)
-  tab.reload()
+  tab = open_saved(`{"name":"Old","units":"metric","first":20635,"days":[[200,null,null]]}`)
   expect tab.has_text(css(".headline"), "1 Jul 2026") and figures(tab) == ["20.0 °C", "–", "–"]
   offer(tab, "Station,date,high\nNorth,2026-07-02,21")
   expect tab.is_visible(warning)
@@ -224,10 +216,7 @@ test "an addition can be undone until the readings change again, or the page is 
       expect not tab.is_visible("Undo the addition")
       tab.type("Station", "My station")
     }
-    :paste_again => {
-      paste(tab, "date,high\n2026-07-01,25")
-      tab.click("Use these readings")
-    }
+    :paste_again => use_table(tab, "date,high\n2026-07-01,25")
     :add_in_other_tab => add_table(open_tab("/"), "date,rain\n2026-07-01,3")
     :reload => tab.reload()
   }
@@ -275,18 +264,11 @@ test "readings can be added even if there's no room to save them" {
 test "only a pasted station can be added to, and it keeps its name" {
   tab = open_tab("/")
   expect not tab.is_visible("Add readings")
-  paste(tab, "date,high\n2026-07-01,20")
-  tab.type("Station name", "Ames")
-  tab.click("Use these readings")
+  use_table(tab, "date,high\n2026-07-01,20", name: "Ames")
   add_table(tab, "Station,date,low\nBoone,2026-07-01,10")
   expect tab.texts(css(".masthead option"))[0] == "Ames"
   tab.type("Station", "Kestrel Ridge (invented)")
   expect not tab.is_visible("Add readings")
-}
-
-fn choose_threshold(tab: BrowserTab, degrees: Str) {
-  tab.type("Lowest hot high", degrees)
-  tab.press("enter")
 }
 
 test "a gap in 120 years is filled, and all that was chosen stays" {
@@ -295,8 +277,7 @@ test "a gap in 120 years is filled, and all that was chosen stays" {
     "{date},25,15,{if "{date}" == "1950-07-10" { "" } else { "0" }}"
   }))
 
-  tab.type("From", "1950-07-01")
-  tab.type("To", "1950-07-31")
+  select_dates(tab, "1950-07-01", "1950-07-31")
   tab.type("Missing days allowed", Tolerance.strict.label)
   tab.type("Normal is", "1961–1990")
   rank_by(tab, "Rain")
@@ -328,8 +309,7 @@ test "a record that now ends later opens on its latest month, by the same measur
 test "a record that now begins earlier has the dates and the normal that were shown" {
   tab = open_tab("/")
   tab.type("Normal is", "1961–1990")
-  paste(tab, "date,high\n2026-07-10,20")
-  tab.click("Use these readings")
+  use_table(tab, "date,high\n2026-07-10,20")
   add_table(tab, "date,high\n1960-07-01,21")
   expect tab.value("From") == "2026-07-10" and tab.value("To") == "2026-07-10"
   expect tab.value("Normal is") == ""

@@ -2,7 +2,8 @@ import test_tabs { BrowserTab, css, open_tab }
 import ../pasting/sample_tables { daily_table }
 import ../rules/examples { dates }
 import ./drawings { x_of }
-import ./millbrook { first_view, open_millbrook, paste }
+import ./millbrook { first_view, open_millbrook }
+import ./page_steps { open_with }
 
 with test_tabs
 
@@ -13,9 +14,7 @@ fn point_at(tab: BrowserTab, date: Str) {
 fn selected(tab: BrowserTab) -> Text { tab.texts(css(".selection-label")).join("") }
 
 test "a station that ends on 6 January opens with that day near the right-hand edge" {
-  tab = open_tab("/")
-  paste(tab, daily_table("", dates("2020-01-01", "2026-01-06"), date => "{date},20,10,2"))
-  tab.click("Use these readings")
+  tab = open_with(daily_table("", dates("2020-01-01", "2026-01-06"), date => "{date},20,10,2"))
   for _ in 0..2 {
     expect selected(tab) == "1–6 Jan 2026"
     expect tab.name_of(css(".chart")).ends_with("19 Jul 2025 – 16 Jan 2026")

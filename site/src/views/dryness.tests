@@ -5,7 +5,8 @@ import ../rules/calendar { Day, Span }
 import ../rules/examples { dates, day }
 import ../rules/station { Measure }
 import ./drawings { x_of }
-import ./millbrook { add_table, first_view, offer, open_millbrook, open_with, paste }
+import ./millbrook { first_view, open_millbrook }
+import ./page_steps { add_table, offer, open_with, rank_by, select_dates }
 
 with test_tabs
 
@@ -14,8 +15,7 @@ const twelve_days = "By 12 Jul 2026 it had been dry for 12 days, since 5.0 mm fe
 fn line(tab: BrowserTab) -> Text { tab.texts(css(".dry .dryness")).join("\n") }
 
 fn line_for(tab: BrowserTab, from: Str, to: Str) -> Text {
-  tab.type("From", from)
-  tab.type("To", to)
+  select_dates(tab, from, to)
   expect tab.value("From") == from and tab.value("To") == to
   line(tab)
 }
@@ -52,16 +52,13 @@ test "a day is wet once it's rounded, and the line needs no dry spell" {
 }
 
 test "the line is in the station's units, counts a leap day and ignores the measure" {
-  tab = open_tab("/")
-  paste(
-    tab,
+  tab = open_with(
     "date,high,low,rain\n2024-02-27,50,30,0.04\n2024-02-28,51,31,0.03\n2024-02-29,52,32,0\n2024-03-01,53,33,0",
+    notation: :us,
   )
-  tab.type("Written in", "°F and inches")
-  tab.click("Use these readings")
   expect tab.value("From") == "2024-03-01"
   for measure in Measure.all {
-    tab.click(css("[role=tab]", showing: measure.label))
+    rank_by(tab, measure.label)
     expect line(tab)
       == "By 1 Mar 2024 it had been dry for 3 days, since 0.04 in fell on 27 Feb 2024."
   }

@@ -1,5 +1,5 @@
 import test_tabs { css, open_tab }
-import ./millbrook { paste }
+import ./page_steps { select_dates, use_table }
 
 with test_tabs
 
@@ -12,10 +12,8 @@ test "the normal follows the years that are chosen for it" {
 
   tab = open_tab("/")
   tab.type("Normal is", "1991–2020")
-  paste(tab, text)
-  tab.click("Use these readings")
-  tab.type("From", "2000-07-01")
-  tab.type("To", "2000-07-01")
+  use_table(tab, text)
+  select_dates(tab, "2000-07-01", "2000-07-01")
   expect tab.has_text(css(".details"), "19.0 °C, which is 3.0 °C above the 1960–2001 normal.")
   tab.type("Normal is", "1961–1990")
   expect tab.has_text(css(".details"), "19.0 °C, which is 4.0 °C above the 1961–1990 normal.")

@@ -4,7 +4,7 @@ import test_tabs { BrowserTab, css, open_tab }
 import ../pasting/sample_tables { daily_table }
 import ../rules/calendar { Span }
 import ../rules/examples { dates }
-import ./millbrook { open_with }
+import ./page_steps { open_with }
 
 with test_tabs
 

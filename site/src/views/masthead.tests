@@ -1,6 +1,7 @@
 import test_tabs { css, open_tab }
 import ../pasting/cells { DateOrder }
-import ./millbrook { add_table, offer, open_millbrook, open_with, paste }
+import ./millbrook { open_millbrook }
+import ./page_steps { add_table, offer, open_with, paste, use_table }
 
 with test_tabs
 
@@ -23,8 +24,7 @@ test "pasted readings outlast a reload and a visit to an invented town, until th
 test "readings can be explored even if there's no room to save them" {
   tab = open_tab("/")
   tab.set_storage_full(true)
-  paste(tab, "1999-07-01,20,10,3")
-  tab.click("Use these readings")
+  use_table(tab, "1999-07-01,20,10,3")
   expect tab.has_text(css(".headline"), "1 Jul 1999")
 }
 
@@ -39,28 +39,26 @@ test "an invented century can be read in Fahrenheit, or replaced" {
 }
 
 test "a station with only a rain gauge opens on its rain" {
-  tab = open_tab("/")
-  paste(tab, "date,rain\n2025-07-01,3\n2026-07-01,9")
-  tab.click("Use these readings")
+  tab = open_with("date,rain\n2025-07-01,3\n2026-07-01,9")
   expect tab.texts(css(".headline")) == ["1 Jul 2026 was the wettest of 2 years"]
 }
 
 test "if another tab replaces the readings, a selection that they don't cover is dropped" {
   tab = open_millbrook()
   tab.click("Whole year")
-  other = open_tab("/")
-  paste(other, "1950-07-01,20,10,3")
-  other.click("Use these readings")
+  _ = open_with("1950-07-01,20,10,3")
   expect tab.has_text(css(".headline"), "1 Jul 1950") and tab.value("From") == "1950-07-01"
 }
 
 test "a joined station is downloaded under its name, and can be pasted back" {
   tab = open_tab("/")
   expect not tab.is_visible("Download readings")
-  paste(tab, "Station,date,high,low,rain\n\"Ames, IA\",2026-01-01,30,-4.5,T")
-  tab.type("Written in", "°F and inches")
-  tab.type("Station name", "Ames")
-  tab.click("Use these readings")
+  use_table(
+    tab,
+    "Station,date,high,low,rain\n\"Ames, IA\",2026-01-01,30,-4.5,T",
+    notation: :us,
+    name: "Ames",
+  )
   offer(tab, "date,high,low,rain\n1/3/2026,41,,0.25")
   expect tab.value("Written in") == "us" and tab.is_disabled("Add these readings")
   tab.click(DateOrder.month_first.label)
@@ -75,8 +73,7 @@ test "a joined station is downloaded under its name, and can be pasted back" {
 
     """
 
-  paste(tab, file.text())
-  tab.type("Written in", "°F and inches")
+  paste(tab, file.text(), notation: :us)
   expect tab.count(css(".problems")) == 0
   tab.click("Use these readings")
   tab.click("Download readings")
@@ -109,9 +106,7 @@ test "a download begins with a byte-order mark, and is the same station when it'
 test "the station's buttons and the dialog for adding fit 320 pixels" {
   tab = open_tab("/")
   tab.resize(320, 740)
-  paste(tab, "Station,date,high\nNorth,2026-01-03,20")
-  tab.type("Station name", "W".repeat(60))
-  tab.click("Use these readings")
+  use_table(tab, "Station,date,high\nNorth,2026-01-03,20", name: "W".repeat(60))
   add_table(tab, "date,rain\n2026-01-03,0")
   expect tab.is_visible("Undo the addition") and not tab.overflows_horizontally(css("html"))
 

@@ -1,8 +1,9 @@
 // A small station for the page tests, whose answers can be worked out by hand. It runs from 2020 to
 // 10 June 2025. Every day has a high of 20, a low of 10 and 2 mm of rain, apart from those below.
-import test_tabs { BrowserTab, open_tab }
+import test_tabs { BrowserTab }
 import ../pasting/sample_tables { daily_table }
 import ../rules/examples { dates }
+import ./page_steps { open_with }
 
 // The days that are on the chart when the readings have just been pasted.
 pub const first_view = dates("2024-12-21", "2025-06-20")
@@ -32,32 +33,4 @@ fn readings() -> Text {
   })
 }
 
-pub fn paste(tab: BrowserTab, text: Str) {
-  tab.click("Paste readings")
-  tab.paste("Readings", text)
-}
-
-pub fn open_with(text: Str) -> BrowserTab {
-  tab = open_tab("/")
-  paste(tab, text)
-  tab.click("Use these readings")
-  tab
-}
-
-pub fn offer(tab: BrowserTab, text: Str) {
-  tab.click("Add readings")
-  tab.type("Readings", text)
-}
-
-pub fn add_table(tab: BrowserTab, text: Str) {
-  offer(tab, text)
-  tab.click("Add these readings")
-}
-
-pub fn open_millbrook() -> BrowserTab {
-  tab = open_tab("/")
-  paste(tab, readings())
-  tab.type("Station name", "Millbrook")
-  tab.click("Use these readings")
-  tab
-}
+pub fn open_millbrook() -> BrowserTab { open_with(readings(), name: "Millbrook") }

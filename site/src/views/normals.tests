@@ -3,13 +3,12 @@ import test_tabs { BrowserTab, css, open_tab }
 import ../pasting/sample_tables { daily_table }
 import ../rules/examples { dates }
 import ./drawings { x_of }
-import ./millbrook { open_with }
+import ./page_steps { open_with, select_dates }
 
 with test_tabs
 
 fn first_sentence(tab: BrowserTab, from: Str, to: Str) -> Text {
-  tab.type("From", from)
-  tab.type("To", to)
+  select_dates(tab, from, to)
   tab.texts(css(".details"))[0].cut_text(". ").0
 }
 

@@ -1,7 +1,7 @@
 import test_tabs { css, open_tab, role }
 import ../rules/examples { dates }
 import ./drawings { x_of }
-import ./millbrook { paste }
+import ./page_steps { open_with, paste, rank_by, select_dates }
 
 with test_tabs
 
@@ -17,7 +17,7 @@ test "the preview shows up the wrong units" {
     "Rain: 0.00 to 0.25 in, from “PRCP”, with 1 missing",
   ]
   tab.click("Use these readings")
-  tab.click(css("[role=tab]", showing: "Rain"))
+  rank_by(tab, "Rain")
   expect tab.texts(css(".headline")) == ["1–3 Jul 2026 can’t be ranked"]
   expect tab.texts(css(".details"))
     == ["Readings are missing for 1 of its 3 days. At least 0.25 in fell."]
@@ -77,21 +77,21 @@ test "a long paste joins the header that was typed, and stays out of the box" {
 }
 
 test "after a reload, each reading is under its own date, and each doubtful one is missing" {
-  tab = open_tab("/")
-  paste(tab, """
-    PRCP,TMIN,DATE,SNOW,TMAX
-    0.25,61,2025-06-10,9,85
-    T,-3.5,2025-06-01,9,0
-    M,60,2025-06-02,9,-9999
-    lots,59,2025-06-03,9,850
-    1.04,90,2025-06-04,9,70
-    0,58,2025-06-05,9,80
-    0.5,58,2025-06-05,9,80
-    SNOW,TMIN,DATE,PRCP,TMAX
-    0,57,2025-06-07,2,81
-    """)
-  tab.type("Written in", "°F and inches")
-  tab.click("Use these readings")
+  tab = open_with(
+    """
+      PRCP,TMIN,DATE,SNOW,TMAX
+      0.25,61,2025-06-10,9,85
+      T,-3.5,2025-06-01,9,0
+      M,60,2025-06-02,9,-9999
+      lots,59,2025-06-03,9,850
+      1.04,90,2025-06-04,9,70
+      0,58,2025-06-05,9,80
+      0.5,58,2025-06-05,9,80
+      SNOW,TMIN,DATE,PRCP,TMAX
+      0,57,2025-06-07,2,81
+      """,
+    notation: :us,
+  )
   tab.reload()
 
   var seen = List<Text>()
@@ -117,9 +117,7 @@ test "after a reload, each reading is under its own date, and each doubtful one 
 }
 
 test "a valley and a peak are refused by name, and the kept station is untouched" {
-  tab = open_tab("/")
-  paste(tab, "2024-07-01,20,10,3")
-  tab.click("Use these readings")
+  tab = open_with("2024-07-01,20,10,3")
   paste(tab, "STATION,DATE,TMAX,TMIN\nVALLEY,2025-07-01,35,20\nPEAK,2026-07-01,15,5")
   expect tab.is_disabled("Use these readings")
   expect tab.texts(css(".paste .alert")) == [
@@ -159,8 +157,7 @@ test "two days' rain isn't ranked as one day's, and breaks no record" {
   expect tab.texts(css(".preview li"))[2]
     == "Rain: 0.0 to 20.0 mm, from “Rainfall amount (millimetres)”, with 364 missing"
   tab.click("Use these readings")
-  tab.type("From", "2026-07-03")
-  tab.type("To", "2026-07-03")
+  select_dates(tab, "2026-07-03", "2026-07-03")
   expect tab.texts(css(".measures [aria-selected=true] .name")) == ["Rain"]
   expect tab.texts(css(".headline")) == ["3 Jul 2026 can’t be ranked"]
   expect tab.texts(css(".tally")) == ["0 broken and 0 tied, 3 Jul 2026"]

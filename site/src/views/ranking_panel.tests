@@ -1,5 +1,6 @@
 import test_tabs { BrowserTab, css, open_tab }
 import ./millbrook { open_millbrook }
+import ./page_steps { rank_by, select_dates }
 
 with test_tabs
 
@@ -25,7 +26,7 @@ test "every year is in the table or in the list of those left out" {
 
 test "a dry run of dates is listed driest first, and a year in the table can be visited" {
   tab = open_millbrook()
-  tab.click(css("[role=tab]", showing: "Rain"))
+  rank_by(tab, "Rain")
   expect tab.texts(css(rows))
     == ["1st 2025 12.0", "tied 2nd 2020 20.0", "tied 2nd 2024 20.0", "4th 2021 30.0"]
 
@@ -42,14 +43,12 @@ test "a dry run of dates is listed driest first, and a year in the table can be 
 
 test "the allowance is told for the years in which a leap day changes it" {
   tab = open_millbrook()
-  tab.type("From", "2024-02-20")
-  tab.type("To", "2024-02-29")
+  select_dates(tab, "2024-02-20", "2024-02-29")
   expect tab.has_text(
     css("p.rule"),
     "more than 1 of these 10 days. When these dates have 9 days, it may lack none.",
   )
-  tab.type("From", "2023-02-21")
-  tab.type("To", "2023-03-01")
+  select_dates(tab, "2023-02-21", "2023-03-01")
   expect tab.has_text(
     css("p.rule"),
     "if any day is missing. When these dates have 10 days, it may lack 1.",
@@ -78,12 +77,11 @@ test "the selected year's row comes into view, and the page stays where it is" {
   set_time_limit(120s)
   tab = open_tab("/")
   tab.resize(each(1280, 360), 900)
-  tab.type("From", "1950-07-01")
-  tab.type("To", "1950-07-31")
+  select_dates(tab, "1950-07-01", "1950-07-31")
   expect tab.texts(css(selected_row)).join("").starts_with("tied 38th 1950 ")
   expect can_see_selected_row(tab) and tab.bounding_box(css("#top")).y == 0.0
   for measure in ["Rain", "Night lows", "Daytime highs"] {
-    tab.click(css("[role=tab]", showing: measure))
+    rank_by(tab, measure)
     expect can_see_selected_row(tab)
     tab.press(">")
     expect can_see_selected_row(tab) and tab.bounding_box(css("#top")).y == 0.0

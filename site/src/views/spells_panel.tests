@@ -1,6 +1,8 @@
 import test_tabs { BrowserTab, css, open_tab }
+import ../pasting/cells { Notation }
 import ./drawings { boxes_at, x_of }
-import ./millbrook { first_view, open_millbrook, paste }
+import ./millbrook { first_view, open_millbrook }
+import ./page_steps { choose_threshold, open_with, use_table }
 
 with test_tabs
 
@@ -11,8 +13,7 @@ test "a hot spell is told with the last longer one, and follows the threshold" {
     "9 hot days in a row, 1–9 Jun 2025",
     "No longer one had been recorded since the readings began, on 1 Jan 2020. Readings are missing for 3 days in between.",
   ]
-  tab.type("Lowest hot high", "32")
-  tab.press("enter")
+  choose_threshold(tab, "32")
   expect tab.texts(css(".hot .spell-story > *")) == [
     "4 hot days in a row, 1–4 Jun 2025",
     "The last longer one ended 4 years earlier, on 5 Jun 2020, after 5 days. Readings are missing for 3 days in between.",
@@ -54,34 +55,22 @@ test "a threshold in Celsius isn't kept for Fahrenheit" {
   expect (tab.value("Lowest hot high").to_int() else 0) > 75
 }
 
-fn use_readings(tab: BrowserTab, text: Str) {
-  paste(tab, text)
-  tab.click("Use these readings")
-}
-
-fn choose_threshold(tab: BrowserTab, degrees: Str) {
-  tab.type("Lowest hot high", degrees)
-  tab.press("enter")
-}
-
 test "a desert's threshold isn't kept for the next station that has no name" {
-  tab = open_tab("/")
-  use_readings(tab, "1999-07-01,40,20,0")
+  tab = open_with("1999-07-01,40,20,0")
   choose_threshold(tab, "45")
-  use_readings(tab, "1999-07-01,5,1,0")
+  use_table(tab, "1999-07-01,5,1,0")
   expect tab.value("Lowest hot high") == "6"
 }
 
 type Step = select_dates | paste_in_other_tab | show_invented | forget
 
 test "a threshold lasts just as long as the readings that it was chosen for" {
-  tab = open_tab("/")
-  use_readings(tab, "1999-07-01,40,20,0")
+  tab = open_with("1999-07-01,40,20,0")
   choose_threshold(tab, "45")
   step = each(Step.all)
   match step {
     :select_dates => tab.click("Whole year")
-    :paste_in_other_tab => use_readings(open_tab("/"), "1999-07-01,40,1,9")
+    :paste_in_other_tab => _ = open_with("1999-07-01,40,1,9")
     :show_invented => tab.type("Station", "Kestrel Ridge (invented)")
     :forget => {
       tab.click("Forget")
@@ -93,12 +82,9 @@ test "a threshold lasts just as long as the readings that it was chosen for" {
 }
 
 test "a day is dry just under 1 mm or 0.04 in, and wet at that" {
-  (notation, dry, wet) = each(("°C and millimeters", "0.9", "1"), ("°F and inches", "0.03", "0.04"))
+  (notation, dry, wet) = each((Notation.metric, "0.9", "1"), (Notation.us, "0.03", "0.04"))
   var text = "date,rain\n2026-07-01,{wet}\n2026-07-09,{wet}"
   for day in 2..=8 { text.add("\n2026-07-0{day},{dry}") }
-  tab = open_tab("/")
-  paste(tab, text)
-  tab.type("Written in", notation)
-  tab.click("Use these readings")
+  tab = open_with(text, notation: notation)
   expect tab.texts(css(".dry .spell-story strong")) == ["7 dry days in a row, 2–8 Jul 2026"]
 }

@@ -1,7 +1,7 @@
-import test_tabs { css, open_tab }
+import test_tabs { css }
 import ../pasting/sample_tables { daily_table }
 import ../rules/examples { dates }
-import ./millbrook { paste }
+import ./page_steps { open_with }
 
 with test_tabs
 
@@ -10,9 +10,7 @@ test "the stripes and the years' bars show a cold year, a normal one and a warm 
     "{date},{18 + 2 * (date.year - 2001)},10,0"
   })
 
-  tab = open_tab("/")
-  paste(tab, "{text}\n")
-  tab.click("Use these readings")
+  tab = open_with("{text}\n")
   shades =
     [1, 2, 3].map(nth => tab.attribute(css(".stripes i:nth-of-type({nth})"), "class") else "")
   expect shades == ["shade-1", "shade-4", "shade-7"]

@@ -1,5 +1,6 @@
-import test_tabs { css, open_tab }
-import ./millbrook { open_millbrook, paste }
+import test_tabs { css }
+import ./millbrook { open_millbrook }
+import ./page_steps { open_with, rank_by }
 
 with test_tabs
 
@@ -17,7 +18,7 @@ test "pasted readings open on the month so far, ranked four ways" {
   expect tab.texts(css(".headline")) == ["1–10 Jun 2025 tied for the warmest of 5 years"]
   expect tab.has_text(css(".details"), "That ties with 2023.")
 
-  tab.click(css("[role=tab]", showing: "Rain"))
+  rank_by(tab, "Rain")
   tab.click("Copy this")
   copied = tab.copied() else ""
   expect copied.starts_with(
@@ -36,31 +37,26 @@ test "an answer with a gap of its own says so, on the page and when it's copied"
     }
   }
 
-  tab = open_tab("/")
-  paste(tab, text)
-  tab.click("Use these readings")
+  tab = open_with(text)
   headline = "July 2026 was the warmest of 3 years"
   details = "The mean temperature was 17.0 °C, which is 1.0 °C above the 2024–2026 normal. Readings are missing for 3 of its 31 days. No earlier year in the ranking was warmer."
   expect tab.texts(css(".headline, .details")) == [headline, details]
   tab.click("Copy this")
   expect tab.copied() == "My station: {headline}. {details}"
 
-  tab.click(css("[role=tab]", showing: "Daytime highs"))
+  rank_by(tab, "Daytime highs")
   expect tab.texts(css(".details")) == [
     "The average high was 24.0 °C, which is 2.0 °C above the 2024–2026 normal. No earlier year in the ranking was warmer.",
   ]
 }
 
 test "two years of temperatures aren't called a century's normal" {
-  tab = open_tab("/")
-  paste(tab, "1927-07-01,,,3\n2025-07-01,20,10,3\n2026-07-01,22,12,3")
-  tab.click("Use these readings")
+  tab = open_with("1927-07-01,,,3\n2025-07-01,20,10,3\n2026-07-01,22,12,3")
   expect tab.has_text(css(".details"), "1.0 °C above the 2025–2026 normal.")
 }
 
 test "each normal is named by the years of its own readings, within the chosen ones" {
-  tab = open_tab("/")
-  paste(tab, """
+  tab = open_with("""
     1990-07-01,,,3
     1992-07-01,20,,3
     1995-07-01,20,10,3
@@ -68,14 +64,13 @@ test "each normal is named by the years of its own readings, within the chosen o
     2015-07-01,,10,
     2026-07-01,20,10,3
     """)
-  tab.click("Use these readings")
   for (measure, whole, standard) in [
     ("Temperature", "1995–2026", "1995–2010"),
     ("Daytime highs", "1992–2026", "1992–2010"),
     ("Night lows", "1995–2026", "1995–2015"),
     ("Rain", "1990–2026", "1992–2010"),
   ] {
-    tab.click(css("[role=tab]", showing: measure))
+    rank_by(tab, measure)
     tab.type("Normal is", "1991–2020")
     expect tab.has_text(css(".details"), "the {standard} normal")
     tab.type("Normal is", "1990–2026")
