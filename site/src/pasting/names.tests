@@ -3,7 +3,7 @@ import random
 import ../rules/station { Weather }
 import ./cells { Notation }
 import ./sample_tables { sheet_from }
-import ./sheet { Refusal }
+import ./sheet { Problem, Refusal }
 
 test "inches that a column names aren't read as millimeters" {
   name = each("Rain (in) 24h", "Rain (in) total", "RAIN (IN/DAY)", "Rain (\")")
@@ -139,6 +139,31 @@ test "a note or a total below the readings isn't a line of units" {
     "Note;a 5\" gauge",
   )
   expect sheet_from("date;rain\n2026-07-01;5\n{aside}").days == [Weather { rain: 50 }]
+}
+
+test "a total below the readings names units by a word" {
+  text = "date;high;rain\n2026-07-01;20;2\nTotal;20;2 inches"
+  expect sheet_from(text) fails Refusal.other_units
+  sheet = sheet_from(text, notation: :us)
+  expect sheet.days == [Weather { high: 200, rain: 200 }]
+  expect sheet.problems == [Problem { line: 3, message: "It has no valid date." }]
+}
+
+test "0,1 mm is a figure below the readings, and tenths above them" {
+  below = sheet_from("date;high;rain\n2026-07-01;20;2\nTotal;20;0,1 mm")
+  expect below.days == [Weather { high: 200, rain: 20 }]
+  expect below.problems == [Problem { line: 3, message: "It has no valid date." }]
+
+  above = "date;high;rain\nTotal;20;0,1 mm\n2026-07-01;20;2"
+  expect sheet_from(above) fails Refusal.other_units
+  expect sheet_from(above, notation: :tenths).days == [Weather { high: 20, rain: 2 }]
+}
+
+// README.md gives this as a known limit.
+test "a total of 10.1 mm is taken for tenths, and one of 10.2 mm isn't" {
+  text = "date,high,rain\n2026-07-01,20,10.1\nTotal,20,10.1 mm"
+  expect sheet_from(text) fails Refusal.other_units
+  expect sheet_from(text.replace("10.1", "10.2")).days == [Weather { high: 200, rain: 102 }]
 }
 
 test "a week's total, a rate or a percentage isn't taken for the day's reading" {

@@ -246,6 +246,12 @@ test "readings above the header aren't dropped in silence" {
     == [Problem { line: 2, message: "It’s in another table, whose columns may differ." }]
 }
 
+test "a header is found below 59 lines of notes, but not below 60" {
+  (note, readings) = ("Note,x\n", "date,rain\n2026-07-01,2")
+  expect sheet_from(note.repeat(59) + readings).days == [Weather { rain: 20 }]
+  expect refusal_of(note.repeat(60) + readings).starts_with("The columns aren’t clear.")
+}
+
 test "units, notes and totals don't end a table" {
   aside = each(
     "No rain on this date",

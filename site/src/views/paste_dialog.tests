@@ -1,4 +1,5 @@
 import test_tabs { css, open_tab, role }
+import ../pasting/sample_tables { daily_table }
 import ../rules/examples { dates }
 import ./drawings { x_of }
 import ./page_steps { open_with, paste, rank_by, select_dates }
@@ -21,6 +22,18 @@ test "the preview shows up the wrong units" {
   expect tab.texts(css(".headline")) == ["1–3 Jul 2026 can’t be ranked"]
   expect tab.texts(css(".details"))
     == ["Readings are missing for 1 of its 3 days. At least 0.25 in fell."]
+}
+
+test "the preview counts every problem, and lists the first five" {
+  tab = open_tab("/")
+  paste(tab, daily_table("date,rain", dates("2026-07-01", "2026-07-08"), date => {
+    "{date},{if date.day == 1 { "2" } else { "x" }}"
+  }))
+
+  expect tab.texts(css(".problems strong"))
+    == ["7 problems found. What’s doubtful counts as missing."]
+  expect tab.texts(css(".problems li"))
+    == [3, 4, 5, 6, 7].map(line => "Line {line}: “x” isn’t a number.")
 }
 
 test "text that isn't readings is refused, and is still there after Escape" {

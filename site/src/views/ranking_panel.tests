@@ -1,6 +1,8 @@
 import test_tabs { BrowserTab, css, open_tab }
+import ../pasting/sample_tables { daily_table }
+import ../rules/examples { dates }
 import ./millbrook { open_millbrook }
-import ./page_steps { rank_by, select_dates }
+import ./page_steps { open_with, rank_by, select_dates }
 
 with test_tabs
 
@@ -61,6 +63,21 @@ test "the limit at the ends of the readings is told for a run of years" {
   expect tab.texts(css("p.rule")) == [
     "A year is left out if it lacks more than 20 of these 731 days. It’s also left out if it reaches more than 10 days beyond the readings.",
   ]
+}
+
+test "with twice as many allowed, a run may reach 20 days beyond the readings, but not 21" {
+  record = dates("2021-01-01", "2025-12-31")
+  tab = open_with(daily_table("date,high,low", record, date => "{date},20,10"))
+  select_dates(tab, "2022-01-01", "2023-01-20")
+  tab.type("Missing days allowed", "Twice as many")
+  expect tab.texts(css(".headline"))[0].ends_with("of 5 overlapping periods")
+  expect tab.texts(css("p.rule")) == [
+    "A year is left out if it lacks more than 40 of these 385 days. It’s also left out if it reaches more than 20 days beyond the readings.",
+  ]
+
+  tab.type("To", "2023-01-21")
+  expect tab.texts(css(".headline"))[0].ends_with("of 4 overlapping periods")
+  expect tab.texts(css(".left-out li")).has("2025–2026 21 days missing")
 }
 
 const selected_row = ".ranking tr:has(.current)"

@@ -1,6 +1,6 @@
 import test_tabs { css }
 import ./millbrook { open_millbrook }
-import ./page_steps { open_with, rank_by }
+import ./page_steps { open_with, rank_by, select_dates }
 
 with test_tabs
 
@@ -76,4 +76,28 @@ test "each normal is named by the years of its own readings, within the chosen o
     tab.type("Normal is", "1990–2026")
     expect tab.has_text(css(".details"), "the {whole} normal")
   }
+}
+
+// Each 1 July until 2026 has a high that's a degree above the one before.
+fn rising_highs(first_year: Int) -> Text {
+  var text = "date,high"
+  for year in first_year..=2026 { text.add("\n{year}-07-01,{year - 2000}") }
+  text
+}
+
+test "of twenty years, the warmest is very unusual, the next unusual and the third not" {
+  tab = open_with(rising_highs(2007))
+  rank_by(tab, "Daytime highs")
+  for (year, badge) in [(2026, "Very unusual"), (2025, "Unusual"), (2024, "Not unusual")] {
+    select_dates(tab, "{year}-07-01", "{year}-07-01")
+    expect tab.texts(css(".headline"))[0].starts_with("1 Jul {year} had the")
+    expect tab.texts(css(".rarity")) == [badge]
+  }
+}
+
+test "nine years aren't enough to say how unusual the warmest is" {
+  tab = open_with(rising_highs(2018))
+  rank_by(tab, "Daytime highs")
+  expect tab.texts(css(".headline")) == ["1 Jul 2026 had the warmest highs of 9 years"]
+  expect tab.texts(css(".rarity")) == ["Not enough readings to say"]
 }
