@@ -1,6 +1,7 @@
 // A weather service may give a number, and say in another column that it isn't that day's reading.
 import unicode
-import ./columns { Columns, cell_at, words_in }
+import ./columns { Columns, cell_at }
+import ./names { words_in }
 
 // The first three are the words that mark such a column, as in "PRCP_ATTRIBUTES", "Max Temp Flag"
 // and "Q_RR". A period is the count of days that a reading covers.

@@ -1,4 +1,31 @@
-// Reads the numbers and marks in a column's name, which its words alone leave out.
+// Reads a column's name: its words, its numbers and marks, and whether it's about one day. Its
+// units are in unit_names.stet. It's only tested.
+
+// These say which reading a column has.
+pub const high_words = "high highs tmax tx max maximum maxt maxtemp tempmax maxtemperature"
+pub const low_words = "low lows tmin tn min minimum mint mintemp tempmin mintemperature"
+pub const precipitation_words = "prcp precip precipitation pcpn rr"
+
+// These may go with any reading, a temperature and rain. "Température" falls into two, at its
+// accent.
+pub const plain_words = "of in daily day h hr hour observed obs tenths whole"
+pub const temperature_words = "t temp temps temperature temperatures temperatur temperatura rature m air outdoor outside daytime night overnight deg degree degrees"
+pub const rain_words = "rain rainfall total sum amount amt gauge"
+
+pub fn has_only(name: Str, words: Str) -> Bool {
+  allowed = words_in(words)
+  words_in(name).all(word => allowed.has(word))
+}
+
+pub fn has_any(name: Str, words: Str) -> Bool {
+  wanted = words_in(words)
+  words_in(name).any(word => wanted.has(word))
+}
+
+pub fn words_in(name: Str) -> List<Text> {
+  spaced = name.lower_ascii().bytes.map(byte => if byte is 'a'..='z' { byte } else { ' ' })
+  spaced.words().list().map(word => word.utf8_lossy())
+}
 
 // A term is a word or a number, such as "mm", "0,1" or "1/10", with the marks on either side of it.
 pub data Term { text: Text, before: Text, after: Text }
@@ -49,22 +76,11 @@ pub fn Term.is_followed_by(self, marks: Str) -> Bool {
   @after.bytes.any(byte => marks.bytes.has(byte))
 }
 
-fn Term.number(self) -> F64? {
-  if letters.has(@text[0]) { none } else { "0{@text}".replace(",", ".").to_float() }
-}
+pub fn Term.is_number(self) -> Bool { not letters.has(@text[0]) }
 
-// Whether this is a unit's tenth or its hundredth, say, as in "0,1 mm", "1/10 mm" or "mm/10".
-pub fn Term.divides_by(self, parts: Int) -> Bool {
-  @number() == 1.0 / F64(parts)
-    or @text == "1/{parts}"
-    or (@text == "{parts}" and @before.ends_with("/"))
-}
-
-// A quotation mark stands for inches if it has no partner, and doesn't open a word.
-pub fn has_inch_mark(name: Str) -> Bool {
-  plain = name.replace("\u{2033}", "\"").replace("''", "\"").replace("“", "\"").replace("”", "\"")
-  plain.count("\"") % 2 == 1
-    and not terms_in(plain).any(term => term.before.ends_with("\"") and letters.has(term.text[0]))
+// It's none for a word, and for a number such as "1/10" or "09:00".
+pub fn Term.number(self) -> F64? {
+  if @is_number() { "0{@text}".replace(",", ".").to_float() } else { none }
 }
 
 // It's false if a name gives days or hours that aren't one day, a rate per hour or a percentage.
@@ -83,7 +99,7 @@ fn Term.is_hour(self) -> Bool { @is_word("h") or @is_word("hr") or @is_word("hou
 
 fn count_before(terms: [Term], at: Int) -> Term? {
   count = try terms.get(at - 1)
-  if letters.has(count.text[0]) { none } else { count }
+  if count.is_number() { count } else { none }
 }
 
 // A number that's set apart, as in "Rain (0.1/day)", doesn't count days.

@@ -9,11 +9,12 @@ import ./cells {
   DateOrder, Notation, date_order, looks_like_date, needs_order, read_cell, read_day,
 }
 import ./columns {
-  Columns, cell_at, date_columns, from_header, is_header, is_station_column, names_other_units,
-  station_column_key, station_columns, with_units_in_words, without_header,
+  Columns, cell_at, date_columns, from_header, is_header, is_station_column, station_column_key,
+  station_columns, without_header,
 }
 import ./flags { Flag, flags_in, objection }
 import ./labels { Label }
+import ./unit_names { Setting, names_other_units }
 
 // The oldest daily records begin in the 1700s, so an earlier year is a slip.
 const earliest_year = 1700
@@ -93,10 +94,10 @@ pub fn read_sheet(
   if header.is_empty() and not needs_no_header(rows) { fail Refusal.unknown_columns }
   columns = from_header(header) else without_header
   mark_strays(edit rows, header, columns)
-  if has_other_units(header, true, columns, notation)
-      or rows.any(
-        row => not row.is_stray and has_other_units(row.cells, row.is_in_head, columns, notation)
-      ) {
+  if has_other_units(header, :heading, columns, notation) or rows.any(row => {
+    setting: Setting = if row.is_in_head { :heading } else { :note }
+    not row.is_stray and has_other_units(row.cells, setting, columns, notation)
+  }) {
     fail Refusal.other_units
   }
 
@@ -356,12 +357,9 @@ fn mark_strays(edit rows: [Row], header: [Text], columns: Columns) {
   }
 }
 
-// Below the head, "0,1 mm" may be a total and "1/10" a date in a note.
-fn has_other_units(cells: [Text], is_in_head: Bool, columns: Columns, notation: Notation) -> Bool {
-  not is_dated(cells, columns) and columns.readings().any(at => {
-    label = cell_at(cells, at)
-    names_other_units(if is_in_head { with_units_in_words(label) } else { label }, notation)
-  })
+fn has_other_units(cells: [Text], setting: Setting, columns: Columns, notation: Notation) -> Bool {
+  not is_dated(cells, columns)
+    and columns.readings().any(at => names_other_units(cell_at(cells, at), setting, notation))
 }
 
 fn is_dated(cells: [Text], columns: Columns) -> Bool {
