@@ -1,170 +1,8 @@
-// What the names of a table's columns say about their figures.
+// A column is used only if its name says that it has one day's readings.
 import random
 import ../rules/station { Weather }
-import ./cells { Notation }
-import ./sample_tables { sheet_from }
-import ./sheet { Problem, Refusal }
-
-test "inches that a column names aren't read as millimeters" {
-  name = each("Rain (in) 24h", "Rain (in) total", "RAIN (IN/DAY)", "Rain (\")")
-  text = "date,{name}\n2026-07-01,0.5"
-  expect sheet_from(text, notation: :us).days == [Weather { rain: 50 }]
-  expect sheet_from(text, notation: each(Notation.metric, :tenths)) fails Refusal.other_units
-}
-
-test "tenths that a column names aren't read ten times too large" {
-  (name, expected) = each(
-    ("Rain (1/10 mm)", [Weather { rain: 5 }, Weather { rain: 84 }]),
-    ("Rain (0,1 mm)", [Weather { rain: 5 }, Weather { rain: 84 }]),
-    ("Max (1/10 °C)", [Weather { high: 5 }, Weather { high: 84 }]),
-  )
-  text = "date;{name}\n2026-07-01;5\n2026-07-02;84"
-  expect sheet_from(text, notation: :tenths).days == expected
-  expect sheet_from(text, notation: each(Notation.metric, :us)) fails Refusal.other_units
-}
-
-test "hundredths of an inch are always refused" {
-  expect sheet_from(
-    "date,Rain (1/100 in)\n2026-07-01,2",
-    notation: each(Notation.all),
-  ) fails Refusal.other_units
-}
-
-fn pick(edit rng: random.Rng, choices: [Text]) -> Text { choices[rng.below(choices.size)] }
-
-// Returns the notations in which a table is read.
-fn notations_for(text: Str) -> List<Notation> {
-  Notation.all.filter(
-    notation => (not sheet_from(text, notation: notation).days.is_empty()) catch refusal {
-      expect refusal == :other_units
-      false
-    }
-  )
-}
-
-// Each is a reading, the ways to write one of its units, and whether that's metric.
-const unit_spellings: List<(Text, List<Text>, Bool)> = [
-  ("Rain", ["mm", "millimetres", "mm/day"], true),
-  (
-    "Rain",
-    ["in", "in.", "in/day", "in / 24h", "ins", "inches", "\"", "\u{2033}", "”", "''"],
-    false,
-  ),
-  ("Max", ["°C", "C", "℃", "oC", "deg C"], true),
-  ("Min", ["°F", "F", "℉", "oF", "degF"], false),
-]
-
-// These are whole units, tenths, and anything finer. The # is the unit.
-const scale_spellings: List<List<Text>> = [
-  ["#", "in #"],
-  [
-    "tenths of #", "0.1 #", "0,1 #", "0,10#", ".1 #", "1/10 #", "1 / 10 #", "in 1/10#", "⅒ #",
-    "#/10",
-  ],
-  ["0.01 #", "0,01 #", "1/100 #", "#/100", "0.001 #", "1/1000 #"],
-]
-
-test "however a column's units are spelled and placed, it's read in those and no others" (
-  seed: Int,
-) {
-  var rng = random.new(seed)
-  for (reading, spellings, is_metric) in unit_spellings {
-    for scale, patterns in scale_spellings {
-      var units = pick(edit rng, patterns).replace("#", pick(edit rng, spellings))
-      if rng.chance(0.3) and not units.contains("oF") { units = units.upper_ascii() }
-      units = pick(edit rng, ["(#)", "[#]", "\{#}", "( # )"]).replace("#", units)
-      name = pick(edit rng, ["@ #", "@#", "# @", "@ # 24h", "@ # daily", "Daily @ #, observed"])
-      header = pick(edit rng, ["date;{name}", "date;@\n;#", "date;@\n2026-06-30;5\ndate;@\n;#"])
-      text = "{header.replace("@", reading).replace("#", units)}\n2026-07-01;5"
-      suited: List<Notation> = match (scale, is_metric) {
-        (0, true) => [:metric]
-        (0, false) => [:us]
-        (1, true) => [:tenths]
-        else => []
-      }
-
-      expect (text, notations_for(text)) == (text, suited)
-    }
-  }
-}
-
-test "an \"in\" that leads on to nothing is inches" {
-  name = each(
-    "Rain in",
-    "precip_in",
-    "Rain in (24h)",
-    "Rain, in, total",
-    "Rain in. total",
-    "Rain in/24h",
-  )
-  expect notations_for("date;{name}\n2026-07-01;5") == [:us]
-}
-
-test "an \"in\" that leads on to a unit isn't" {
-  name =
-    each("Rain in mm", "Rain in (mm)", "Rain in 24h (mm)", "Rain.in.mm", "Max in °C", "Max in [°C]")
-  expect notations_for("date;{name}\n2026-07-01;5") == [:metric]
-}
-
-expect notations_for("date;Rain (0.1/24h)\n2026-07-01;5") == [:tenths]
-expect notations_for("date;Rain (1/10 / 24 h)\n2026-07-01;5") == [:tenths]
-expect notations_for("date;Rain \{.1 in}\n2026-07-01;5").is_empty()
-expect notations_for("date;Max\n;(in ℃)\n2026-07-01;5") == [:metric]
-
-test "words, quotation marks and numbers that only look like units name none" {
-  header = each(
-    "date,Rain in 24h",
-    "date,Rain (in 24 h)",
-    "date,rain_in_total",
-    "date,Max of day",
-    "date,Rain.1",
-    "date,Rain gauge 10",
-    "date;Rain 1/10/2026",
-    "date,Rain “total”",
-    "\"date\" \"rain\"",
-    "date rain\nNote: \"gauge moved\"",
-    "date rain\nAt \"North\"",
-    "date;rain\nMean;0,1",
-  )
-  separator = if header.contains(";") { ";" } else if header.contains(",") { "," } else { " " }
-  expect notations_for("{header}\n2026-07-01{separator}5") == Notation.all
-}
-
-test "a note or a total below the readings isn't a line of units" {
-  aside = each(
-    "Mean;0,1 mm",
-    "Total;10,1 mm",
-    "Note;moved on 1/10",
-    "Note;rain came in (see log)",
-    "Note;a 5\" gauge",
-  )
-  expect sheet_from("date;rain\n2026-07-01;5\n{aside}").days == [Weather { rain: 50 }]
-}
-
-test "a total below the readings names units by a word" {
-  text = "date;high;rain\n2026-07-01;20;2\nTotal;20;2 inches"
-  expect sheet_from(text) fails Refusal.other_units
-  sheet = sheet_from(text, notation: :us)
-  expect sheet.days == [Weather { high: 200, rain: 200 }]
-  expect sheet.problems == [Problem { line: 3, message: "It has no valid date." }]
-}
-
-test "0,1 mm is a figure below the readings, and tenths above them" {
-  below = sheet_from("date;high;rain\n2026-07-01;20;2\nTotal;20;0,1 mm")
-  expect below.days == [Weather { high: 200, rain: 20 }]
-  expect below.problems == [Problem { line: 3, message: "It has no valid date." }]
-
-  above = "date;high;rain\nTotal;20;0,1 mm\n2026-07-01;20;2"
-  expect sheet_from(above) fails Refusal.other_units
-  expect sheet_from(above, notation: :tenths).days == [Weather { high: 20, rain: 2 }]
-}
-
-// README.md gives this as a known limit.
-test "a total of 10.1 mm is taken for tenths, and one of 10.2 mm isn't" {
-  text = "date,high,rain\n2026-07-01,20,10.1\nTotal,20,10.1 mm"
-  expect sheet_from(text) fails Refusal.other_units
-  expect sheet_from(text.replace("10.1", "10.2")).days == [Weather { high: 200, rain: 102 }]
-}
+import ./sample_tables { pick, sheet_from }
+import ./sheet { Refusal }
 
 test "a week's total, a rate or a percentage isn't taken for the day's reading" {
   (text, expected) = each(

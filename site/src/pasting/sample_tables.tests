@@ -1,4 +1,5 @@
 // How tests write a table, and read one without the page.
+import random
 import time { Date }
 import ../rules/calendar { Span, date_of }
 import ../rules/examples { day }
@@ -27,3 +28,5 @@ pub fn daily_table(header: Str, record: Span, line: fn(Date) -> Text) -> Text {
   lines = List.filled_by(record.days(), at => line(date_of(record.first + at))).join("\n")
   if header.is_empty() { lines } else { "{header}\n{lines}" }
 }
+
+pub fn pick(edit rng: random.Rng, choices: [Text]) -> Text { choices[rng.below(choices.size)] }

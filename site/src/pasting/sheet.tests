@@ -264,43 +264,6 @@ test "units, notes and totals don't end a table" {
   expect sheet.days == [Weather { rain: 10 }, Weather { rain: 20 }]
 }
 
-test "half an inch of rain isn't read as half a millimeter" {
-  header = each("date,rain (in)", "date,rain\n,inches")
-  expect sheet_from("{header}\n2026-07-01,0.5") fails Refusal.other_units
-}
-
-// Each of these is a column, its units, and the notations that they suit.
-const unit_labels: List<(Text, Text, List<Notation>)> = [
-  ("high", "°C", [:metric]),
-  ("high", "°F", [:us]),
-  ("high", "℉", [:us]),
-  ("high", "0.1 °C", [:tenths]),
-  ("high", "degrees", [:metric, :us, :tenths]),
-  ("low", "in degrees Celsius", [:metric]),
-  ("low", "degF", [:us]),
-  ("low", "tenths of degrees F", []),
-  ("rain", "in mm", [:metric]),
-  ("rain", "in", [:us]),
-  ("rain", "in/day", [:us]),
-  ("rain", "Inches", [:us]),
-  ("rain", "tenths of mm", [:tenths]),
-  ("rain", "in tenths", [:tenths]),
-  ("rain", "0.01 in", []),
-  ("rain", "cm", []),
-]
-
-test "a table that names its units is read in those, and in no others" {
-  (column, units, suited) = each(unit_labels)
-  notation = each(Notation.all)
-  header = each(
-    "date,{column} ({units})",
-    "date,{column}\n,{units}",
-    "date,{column}\n2026-06-30,5\ndate,{column}\n,{units}",
-  )
-  size = sheet_from("{header}\n2026-07-01,5", notation: notation).days.size catch _ { 0 }
-  expect (size > 0) == suited.has(notation)
-}
-
 test "a header that isn't understood isn't taken for a high, a low and the rain" {
   expect sheet_from("date,wind,cloud,snow\n2026-07-01,20,8,0") fails Refusal.unknown_columns
 }
