@@ -1,8 +1,8 @@
 // A column is used only if its name says that it has one day's readings.
 import random
 import ../rules/station { Weather }
+import ./refusal { Refusal }
 import ./sample_tables { pick, sheet_from }
-import ./sheet { Refusal }
 
 test "a week's total, a rate or a percentage isn't taken for the day's reading" {
   (text, expected) = each(

@@ -1,49 +1,19 @@
 // Turns pasted text into a station's days. Nothing is filled in or repaired: whatever is doubtful
 // becomes a missing reading, and is reported.
-import csv
 import unicode
 import ../rules/calendar { Day, year_of }
 import ../rules/station { Temperature, Weather }
 import ../rules/units { Quantity }
-import ./cells {
-  DateOrder, Notation, date_order, looks_like_date, needs_order, read_cell, read_day,
-}
-import ./columns {
-  Columns, cell_at, date_columns, from_header, is_header, is_station_column, station_column_key,
-  station_columns, without_header,
-}
+import ./cells { DateOrder, Notation, date_order, needs_order, read_cell, read_day }
+import ./columns { Columns, cell_at, station_columns }
 import ./flags { Flag, flags_in, objection }
+import ./header { Row, Table, find_table }
 import ./labels { Label }
-import ./unit_names { Setting, names_other_units }
+import ./lines { csv_lines, is_split_by_spaces, spaced_lines }
+import ./refusal { Refusal, WrittenDate }
 
 // The oldest daily records begin in the 1700s, so an earlier year is a slip.
 const earliest_year = 1700
-const most_lines_before_header = 60
-
-pub data WrittenDate { line: Int, text: Text }
-
-pub type Refusal =
-  | unknown_columns
-  | unclear_dates
-  | mixed_dates(day_first: WrittenDate, month_first: WrittenDate)
-  | no_readings
-  | other_units
-  | broken_quotes
-  | two_stations(column: Text, first: Text, second: Text)
-
-pub fn Refusal.message(self) -> Text {
-  match self {
-    :unknown_columns =>
-      "The columns aren’t clear. Put a line such as “date, high, low, rain” at the top."
-    :unclear_dates => "These dates could be day-first or month-first. Write them as 2026-07-04."
-    :mixed_dates(day_first, month_first) => "The orders of day and month are mixed. Line {month_first.line}’s {month_first.text} is month-first, and line {day_first.line}’s {day_first.text} is day-first. Write them all one way."
-    :no_readings =>
-      "No line has a reading, a past date such as 2026-07-04, and a cell for each column."
-    :other_units => "A column names other units than these. Change “Written in”, or convert the table if it mixes them."
-    :broken_quotes => "This isn’t a table that can be read. Look for a quotation mark that isn’t closed on its line."
-    :two_stations(column, first, second) => "This table has more than one station, starting with “{first}” and “{second}”. Keep one station’s lines, or remove the “{column}” column if it’s one station that moved."
-  }
-}
 
 pub data Problem { line: Int, message: Text }
 
@@ -56,10 +26,6 @@ pub data Sheet {
   labels: List<Label>,
   problems: List<Problem>,
 }
-
-// A stray row belongs to another table, so nobody knows what its columns hold. A row is in a
-// table's head if it's a header, or below one with no dated row in between.
-type Row { line: Int, cells: List<Text>, is_stray: Bool = false, is_in_head: Bool = false }
 
 // A row has from `fewest_cells` to `width` cells, or else they may have shifted.
 type Layout {
@@ -88,18 +54,9 @@ pub fn read_sheet(
   chosen_order: DateOrder? = none,
 ) -> Sheet fails Refusal {
   is_spaced = is_split_by_spaces(text)
-  var rows = if is_spaced { spaced_rows(text) } else { csv_rows(text) }
-  header = take_header(edit rows)
-  width = if header.is_empty() { 4 } else { header.size }
-  if header.is_empty() and not needs_no_header(rows) { fail Refusal.unknown_columns }
-  columns = from_header(header) else without_header
-  mark_strays(edit rows, header, columns)
-  if has_other_units(header, :heading, columns, notation) or rows.any(row => {
-    setting: Setting = if row.is_in_head { :heading } else { :note }
-    not row.is_stray and has_other_units(row.cells, setting, columns, notation)
-  }) {
-    fail Refusal.other_units
-  }
+  found = find_table(if is_spaced { spaced_lines(text) } else { csv_lines(text) })
+  if found.has_other_units(notation) { fail Refusal.other_units }
+  Table { header, columns, rows, width } = found
 
   // If cells are set apart by spaces, any blank one shifts the rest.
   fewest_cells = if is_spaced { width } else { usual_width(rows).clamp(columns.width(), width) }
@@ -107,7 +64,7 @@ pub fn read_sheet(
   // A row that won't be used has no say in the order of day and month.
   var dates = List<WrittenDate>()
   for row in rows {
-    if not row.is_stray and row.fits(fewest_cells, width) {
+    if row.part != :stray and row.fits(fewest_cells, width) {
       dates.push(WrittenDate { line: row.line, text: columns.date_in(row.cells).trim() })
     }
   }
@@ -125,7 +82,7 @@ spec fn Layout.day_of(self, row: Row) -> Day? {
   opaque
 
   size = row.cells.size
-  if row.is_stray or size > @width or size < @fewest_cells { return none }
+  if row.part == :stray or size > @width or size < @fewest_cells { return none }
   day = try read_day(@columns.date_in(row.cells), @order)
   if day <= @today and year_of(day) >= 1700 { day } else { none }
 }
@@ -275,137 +232,17 @@ fn first_change(rows: [Row], layout: Layout, column: Int) -> Change? {
   Change { column, from, to }
 }
 
-// It ignores case and surrounding spaces, so it's empty for a blank cell.
-fn Row.station(self, column: Int) -> Text { unicode.name_key(cell_at(@cells, column)) }
-
-// It goes by most of the lines, since a title may have a comma.
-fn is_split_by_spaces(text: Str) -> Bool {
-  lines = text.lines().filter(line => not line.is_blank())
-  2 * lines.count(line => line.bytes.any(byte => byte is ',' | ';' | '\t' | '|')) < lines.size
-}
-
-fn spaced_rows(text: Str) -> List<Row> {
-  var rows = List<Row>()
-  for index, line in text.lines() {
-    cells = line.bytes.words().list().map(word => word.utf8_lossy())
-    if not cells.is_empty() { rows.push(Row { line: index + 1, cells }) }
-  }
-
-  rows
-}
-
-fn csv_rows(text: Str) -> List<Row> {
-  // A second file's byte-order mark would hide the quotation mark that opens its first cell.
-  unmarked = text.replace("\n\u{feff}\"", "\n\"")
-  separator = csv.guess_separator(unmarked)
-  repaired =
-    csv.repair(unmarked, separator, csv.Leniency { quotes: :allow_bare, trim_around_quotes: true })
-  var reader = csv.reader(repaired, separator), rows = List<Row>()
-  while (reader.next() catch _ { fail Refusal.broken_quotes }) {
-    if has_swallowed_row(reader.row, separator) { fail Refusal.broken_quotes }
-    if reader.row.any(cell => not cell.is_blank()) {
-      rows.push(Row { line: reader.line, cells: reader.row })
-    }
-  }
-
-  rows
-}
-
-// A quoted note may have a line break, but not a whole row's separators as well.
-fn has_swallowed_row(cells: [Text], separator: csv.Separator) -> Bool {
-  cells.size > 1 and cells.any(cell => {
-    cell.has('\n') and cell.bytes.count(byte => byte == separator) >= cells.size - 1
-  })
-}
-
-// Removes the header, and any title or notes above it. A dated line up there stays, to be reported.
-fn take_header(edit rows: List<Row>) -> List<Text> {
-  opening = rows[..min(rows.size, most_lines_before_header)]
-  at = opening.find_where(row => from_header(row.cells) is not none) else return []
-  header = rows.remove(at)
-  for edit row in rows[..at] { row.is_stray = true }
-  rows.retain(row => not row.is_stray or looks_like_date(cell_at(row.cells, 0)))
-  header.cells
-}
-
-// It opens with a date, and at least half of its lines have a cell for each of the three readings.
-fn needs_no_header(rows: [Row]) -> Bool {
-  opening = rows.first() else return false
-  looks_like_date(cell_at(opening.cells, 0))
-    and 2 * rows.count(row => row.cells.size == 4) >= rows.size
-}
-
-// Marks the rows from each different heading to the next copy of the header.
-fn mark_strays(edit rows: [Row], header: [Text], columns: Columns) {
-  var is_stray = false, is_just_below_header = true
-  for at in 0..rows.size {
-    if rows[at].is_stray { continue }
-    cells = rows[at].cells
-    if is_dated(cells, columns) {
-      is_just_below_header = false
-    } else if is_header(cells) {
-      is_stray =
-        from_header(cells) != columns or (not header.is_empty() and names(cells) != names(header))
-      is_just_below_header = true
-    } else if not is_just_below_header and is_heading(cells, columns) {
-      // Just below a header, it would only have given the units.
-      is_stray = true
-    }
-
-    rows[at].is_stray = is_stray
-    rows[at].is_in_head = is_just_below_header
-  }
-}
-
-fn has_other_units(cells: [Text], setting: Setting, columns: Columns, notation: Notation) -> Bool {
-  not is_dated(cells, columns)
-    and columns.readings().any(at => names_other_units(cell_at(cells, at), setting, notation))
-}
-
-fn is_dated(cells: [Text], columns: Columns) -> Bool {
-  date = columns.date_in(cells)
-  has_digit_at_each_end(date) or looks_like_date(date)
-}
-
-// This spares most rows from having their dates parsed once more.
-fn has_digit_at_each_end(cell: Str) -> Bool {
-  not cell.is_empty() and cell[0].is_digit() and cell[cell.size - 1].is_digit()
-}
-
-// A second file may begin with a byte-order mark.
-fn names(header: [Text]) -> List<Text> {
-  header.map(name => {
-    if is_station_column(name) { return station_column_key(name) }
-    name.replace("\u{feff}", "").trim().lower_ascii()
-  })
-}
-
-// A heading is wide enough for its rows to be misread, and either names a date or has words and no
-// figures.
-fn is_heading(cells: [Text], columns: Columns) -> Bool {
-  if cells.size < columns.width() { return false }
-  if date_columns(cells) is not none { return true }
-
-  // A T is neither a figure nor a word, since it may be a name or a trace of rain.
-  kinds = cells.map(cell => read_cell(cell, :temperature, :metric))
-  is_word = cells.map(cell => read_cell(cell, :rain, :metric) == :unreadable)
-  kinds.all(kind => kind is :unreadable | :blank)
-    and (is_word.count(it => it) >= 2 or columns.readings().any(at => is_word[at]))
-    and not cells.any(cell => looks_like_date(cell))
-}
-
 // Most of a table's rows may leave off a last column, such as its notes.
 fn usual_width(rows: [Row]) -> Int {
-  widths = rows.filter_map(row => if row.is_stray { none } else { some(row.cells.size) }).sorted()
+  widths =
+    rows.filter_map(row => if row.part == :stray { none } else { some(row.cells.size) }).sorted()
   widths.get(widths.size / 2) else 0
 }
-
-fn Row.fits(self, fewest_cells: Int, width: Int) -> Bool { fewest_cells <= @cells.size <= width }
 
 fn Layout.judge(self, row: Row) -> Usability {
   claim if result is :usable(own) { @day_of(row) == own } else { @day_of(row) is none }
 
-  if row.is_stray {
+  if row.part == :stray {
     return :unusable("It’s in another table, whose columns may differ.")
   }
 

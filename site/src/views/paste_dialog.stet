@@ -6,7 +6,8 @@ import uploads
 import widgets/dialog
 import ../pasting/cells { DateOrder, Notation }
 import ../pasting/columns { cell_at }
-import ../pasting/sheet { Refusal, Sheet, read_sheet }
+import ../pasting/refusal { Refusal }
+import ../pasting/sheet { Sheet, read_sheet }
 import ../rules/calendar { Day }
 import ../rules/station { Measure, Station }
 import ../state/saved { Pasted }
