@@ -1,4 +1,4 @@
-// Reads one cell of a pasted table.
+// Reads one cell of a pasted table. It's only tested.
 import ../rules/calendar { Day, day_on }
 import ../rules/units { Quantity, Units }
 
@@ -56,7 +56,7 @@ pub fn read_cell(cell: Str, quantity: Quantity, notation: Notation) -> Cell {
 }
 
 // Splits a date such as 2026-07-04, 4/7/2026 or 20260704 into its numbers, and drops any time.
-fn date_parts(cell: Str) -> (Int, Int, Int)? {
+pub fn date_parts(cell: Str) -> (Int, Int, Int)? {
   (opening, rest) = cell.trim().cut(' ')
   if rest is some(ending) and ends_with_reading(ending) { return none }
   text = opening.cut('T').0
@@ -98,53 +98,9 @@ pub fn looks_like_date(cell: Str) -> Bool { date_parts(cell) is not none }
 // A year needs all four digits, since a hundred years of readings would have two of each short one.
 pub fn read_day(cell: Str, order: DateOrder) -> Day? { day_from(try date_parts(cell), order) }
 
-fn day_from(parts: (Int, Int, Int), order: DateOrder) -> Day? {
+pub fn day_from(parts: (Int, Int, Int), order: DateOrder) -> Day? {
   (one, two, three) = parts
   if one >= 1000 { return day_on(one, two, three) }
   if three < 1000 { return none }
   if order == :day_first { day_on(three, two, one) } else { day_on(three, one, two) }
-}
-
-// Whether a date can be read in this order alone.
-pub fn needs_order(cell: Str, order: DateOrder) -> Bool {
-  DateOrder.all.all(tried => (read_day(cell, tried) is not none) == (tried == order))
-}
-
-// Whether some date can be read in this order alone.
-spec fn is_needed(cells: [Text], order: DateOrder) -> Bool {
-  other: DateOrder = if order == :day_first { :month_first } else { :day_first }
-  any cell in cells {
-    read_day(cell, order) is not none and read_day(cell, other) is none
-  }
-}
-
-spec fn order_matters(cells: [Text]) -> Bool {
-  any cell in cells { read_day(cell, :day_first) != read_day(cell, :month_first) }
-}
-
-// Returns the order in which the dates can be read. It's none if the two orders would give
-// different days and there's nothing to choose between them, or if some dates need one and some the
-// other.
-pub fn date_order(cells: [Text]) -> DateOrder? {
-  claim if result == :day_first { not is_needed(cells, :month_first) }
-  claim if result == :month_first { not is_needed(cells, :day_first) }
-  claim (result is none)
-    == (order_matters(cells) and is_needed(cells, :day_first) == is_needed(cells, :month_first))
-
-  var needs_day_first = false, needs_month_first = false, differs = false
-  for at, cell in cells {
-    invariant differs == order_matters(cells[..at])
-    invariant needs_day_first == is_needed(cells[..at], :day_first)
-    invariant needs_month_first == is_needed(cells[..at], :month_first)
-
-    parts = date_parts(cell) else continue
-    (day_first, month_first) = (day_from(parts, :day_first), day_from(parts, :month_first))
-    if day_first == month_first { continue }
-    differs = true
-    if month_first is none { needs_day_first = true }
-    if day_first is none { needs_month_first = true }
-  }
-
-  if differs and needs_day_first == needs_month_first { return none }
-  if needs_month_first { :month_first } else { :day_first }
 }

@@ -1,4 +1,5 @@
 // Works out which of a table's columns hold what, from the names that weather services give them.
+// It's only tested.
 import unicode
 import ./names {
   has_any, has_only, high_words, low_words, may_be_daily, plain_words, precipitation_words,

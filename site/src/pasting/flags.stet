@@ -1,4 +1,5 @@
 // A weather service may give a number, and say in another column that it isn't that day's reading.
+// Finding and reading those columns is only tested.
 import unicode
 import ./columns { Columns, cell_at }
 import ./names { words_in }

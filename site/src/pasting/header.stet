@@ -1,6 +1,5 @@
 // Finds a table's header among the pasted lines, and which lines belong to other tables. It's only
 // tested.
-import unicode
 import ./cells { Notation, looks_like_date, read_cell }
 import ./columns {
   Columns, cell_at, date_columns, from_header, is_header, is_station_column, station_column_key,
@@ -131,6 +130,3 @@ fn Table.line_has_other_units(self, cells: [Text], setting: Setting, notation: N
 pub fn Row.fits(self, fewest_cells: Int, width: Int) -> Bool {
   fewest_cells <= @cells.size <= width
 }
-
-// It ignores case and surrounding spaces, so it's empty for a blank cell.
-pub fn Row.station(self, column: Int) -> Text { unicode.name_key(cell_at(@cells, column)) }

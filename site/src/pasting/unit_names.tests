@@ -1,8 +1,8 @@
 import random
 import ../rules/station { Weather }
+import ./days { Problem }
 import ./refusal { Refusal }
 import ./sample_tables { pick, sheet_from }
-import ./sheet { Problem }
 
 test "half an inch of rain isn't read as half a millimeter" {
   header = each("date,rain (in)", "date,rain\n,inches")
