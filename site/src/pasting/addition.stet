@@ -3,11 +3,11 @@ import unicode
 import ../rules/calendar { Day }
 import ../rules/station { Weather }
 import ../rules/units { Units }
-import ../state/saved { Pasted }
 import ./cells { Notation }
 import ./columns { station_column_key }
 import ./joining { is_fair, join }
 import ./labels { Label }
+import ./pasted { Pasted }
 import ./sheet { Sheet }
 
 pub type Mismatch = other_units(kept: Units) | other_station(kept: Label, offered: Label)
@@ -40,9 +40,13 @@ spec fn has_both(all: [Label], kept: [Label], offered: [Label]) -> Bool {
 // Returns the station as it will be. `notation` is the sheet's.
 pub fn add(kept: Pasted, sheet: Sheet, notation: Notation, prefers_new: Bool) -> Pasted
     fails Mismatch {
-  claim fails == (notation.units != kept.units or are_told_apart(kept.labels, sheet.labels))
-  claim if succeeds { result.name == kept.name and result.units == kept.units }
-  claim if succeeds { result.notation() == notation }
+  claim fails
+    == (notation.units != kept.notation.units or are_told_apart(kept.labels, sheet.labels))
+  claim if succeeds {
+    result.name == kept.name and result.notation.units == kept.notation.units
+  }
+
+  claim if succeeds { result.notation == notation }
   claim if succeeds {
     every day: Day {
       result.on(day) == join(kept.on(day), sheet.on(day), prefers_new)
@@ -57,7 +61,7 @@ pub fn add(kept: Pasted, sheet: Sheet, notation: Notation, prefers_new: Bool) ->
 
   claim if succeeds { has_both(result.labels, kept.labels, sheet.labels) }
 
-  if notation.units != kept.units { fail Mismatch.other_units(kept.units) }
+  if notation.units != kept.notation.units { fail Mismatch.other_units(kept.notation.units) }
   for offered in sheet.labels {
     other = kept.labels.first_where(it => it.shares_column(offered) and not it.agrees_with(offered))
     if other is some(known) { fail Mismatch.other_station(known, offered) }
@@ -67,12 +71,11 @@ pub fn add(kept: Pasted, sheet: Sheet, notation: Notation, prefers_new: Bool) ->
   end = max(kept.first + kept.days.size, sheet.first + sheet.days.size)
   days = List.filled_by(end - first, at => {
     offered = sheet.days.get(first + at - sheet.first) else Weather {}
-    joined = join(kept.on(first + at), offered, prefers_new)
-    (joined.high, joined.low, joined.rain)
+    join(kept.on(first + at), offered, prefers_new)
   })
 
   labels = remember(kept.labels, sheet.labels)
-  Pasted { ..kept, first, days, labels, was_last_in_tenths: notation == :tenths }
+  Pasted { ..kept, notation, first, days, labels }
 }
 
 fn remember(kept: [Label], offered: [Label]) -> List<Label> {

@@ -11,10 +11,10 @@ test "a record grows at either end, and dates that neither has are missing" {
 }
 
 test "tenths may be added to a station in °C, and no other units may be mixed" {
-  (units, notation) = (each(Units.all), each(Notation.all))
-  kept = Pasted { ..station_from("date,high\n2026-07-01,20"), units }
+  (earlier, notation) = (each(Notation.all), each(Notation.all))
+  kept = station_from("date,high\n2026-07-01,20", notation: earlier)
   offered = sheet_from("date,high\n2026-07-02,21", notation: notation)
-  if (units == :us) == (notation == :us) {
+  if (earlier == :us) == (notation == :us) {
     expect add(kept, offered, notation, false).days.size == 2
   } else {
     expect add(kept, offered, notation, false) fails Mismatch.other_units(_)

@@ -1,8 +1,8 @@
 // How a table's readings compare with the kept ones, which is shown before they're added.
 import ../rules/calendar { Day }
 import ../rules/station { Measure }
-import ../state/saved { Pasted }
 import ./joining { join, would_cross }
+import ./pasted { Pasted }
 import ./sheet { Sheet }
 
 const most_differences_listed = 5

@@ -2,18 +2,20 @@
 import csv
 import unicode
 import ../rules/calendar { date_of }
+import ../rules/station { Weather }
 import ../rules/units { Quantity, Units }
-import ../state/saved { Pasted }
+import ./pasted { Pasted }
 
 // Without it, a spreadsheet may garble the "°".
 const byte_order_mark = "\u{feff}"
 
 pub fn as_csv(kept: Pasted) -> Text {
-  units = kept.units
+  units = kept.notation.units
   var text = byte_order_mark + opening_cells(kept.labels.map(label => one_line(label.column)))
   text.add("Date,High ({units.degrees}),Low ({units.degrees}),Rain ({units.depth})\n")
   stations = opening_cells(kept.labels.map(label => one_line(label.station)))
-  for at, (high, low, rain) in kept.days {
+  for at, weather in kept.days {
+    Weather { high, low, rain } = weather
     temperatures = "{cell(high, :temperature, units)},{cell(low, :temperature, units)}"
     text.add("{stations}{date_of(kept.first + at)},{temperatures},{cell(rain, :rain, units)}\n")
   }

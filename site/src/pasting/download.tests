@@ -1,13 +1,14 @@
 import random
 import ../rules/examples { day }
+import ./cells { Notation }
 import ./labels { Label }
 import ./sample_tables { sheet_from, station_from }
 
 const two_days = Pasted {
   name: "Ames",
-  units: :metric,
+  notation: :metric,
   first: day("2026-07-01"),
-  days: [(5, -3, none), (none, none, 1204)],
+  days: [Weather { high: 5, low: -3 }, Weather { rain: 1204 }],
 }
 
 expect as_csv(two_days)
@@ -15,12 +16,13 @@ expect as_csv(two_days)
 
 test "any readings come back the same, with what the station remembers" (seed: Int, units: Units) {
   var rng = random.new(seed)
-  var kept = Pasted { ..two_days, units, first: rng.below(100_000) - 90_000 }
+  notation: Notation = if units == :us { :us } else { :metric }
+  var kept = Pasted { ..two_days, notation, first: rng.below(100_000) - 90_000 }
   for _ in 0..rng.below(30) {
     low = rng.below(1200) - 900
     var readings: List<Int?> = [low + rng.below(300), low, rng.below(2) * rng.below(8000)]
     for _ in 0..rng.below(6) { readings[rng.below(3)] = none }
-    kept.days.insert(1, (readings[0], readings[1], readings[2]))
+    kept.days.insert(1, Weather { high: readings[0], low: readings[1], rain: readings[2] })
   }
 
   for column in ["STATION_ID", "Station name", "WMO station number"] {
@@ -28,11 +30,11 @@ test "any readings come back the same, with what the station remembers" (seed: I
     if rng.chance(0.5) { kept.labels.push(Label { column, station }) }
   }
 
-  sheet = sheet_from(as_csv(kept), notation: kept.notation())
-  expect Pasted("Ames", kept.notation(), sheet) == kept and sheet.problems.is_empty()
+  sheet = sheet_from(as_csv(kept), notation: notation)
+  expect Pasted("Ames", notation, sheet) == kept and sheet.problems.is_empty()
 }
 
-expect as_csv(Pasted { ..two_days, was_last_in_tenths: true }) == as_csv(two_days)
+expect as_csv(Pasted { ..two_days, notation: :tenths }) == as_csv(two_days)
 
 test "no station's name costs a reading" (name: Text) {
   station = each(name, "a\nb\nc\nd", "a,b,c,d,e\nf", "a;b;c;d;e;f;g;h", "=1+1")
@@ -46,7 +48,8 @@ test "a station's name can't run as a formula" {
 }
 
 test "999 mm that came in tenths is written, but is a mark when it's pasted back" {
-  sheet = sheet_from(as_csv(Pasted { ..two_days, days: [(200, 100, 9990)] }))
+  sheet =
+    sheet_from(as_csv(Pasted { ..two_days, days: [Weather { high: 200, low: 100, rain: 9990 }] }))
   expect sheet.days[0].high == 200 and sheet.days[0].rain is none and sheet.problems.size == 1
 }
 

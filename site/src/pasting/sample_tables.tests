@@ -3,8 +3,8 @@ import random
 import time { Date }
 import ../rules/calendar { Span, date_of }
 import ../rules/examples { day }
-import ../state/saved { Pasted }
 import ./cells { DateOrder, Notation }
+import ./pasted { Pasted }
 import ./sheet { Sheet, read_sheet }
 
 // A later date is in the future, and so isn't read.

@@ -5,8 +5,9 @@ import random
 import ../rules/calendar { Day, date_of }
 import ../rules/examples { day }
 import ../rules/station { Weather }
-import ../state/saved { Pasted }
+import ../state/saved { SavedStation }
 import ./cells { Notation }
+import ./pasted { Pasted }
 import ./sample_tables { sheet_from }
 
 type DateStyle = dashed | packed | timed | day_first | month_first | split
@@ -174,7 +175,8 @@ test "any table is read, saved and loaded with each reading in its own place" (
   expect sheet.first == drawn.first and sheet.days == drawn.days
   expect Set.of(sheet.problems.map(problem => problem.line)) == Set.of(drawn.bad_lines)
 
-  station = json.decode<Pasted>(json.encode(Pasted("Ames", notation, sheet))).station()
+  written = json.encode(SavedStation(Pasted("Ames", notation, sheet)))
+  station = json.decode<SavedStation>(written).load().station()
   expect (station.units == :us) == (notation == :us)
   for at in -1..=drawn.days.size {
     number = drawn.first + at

@@ -2,19 +2,20 @@
 import json { Json }
 import ../pasting/cells { Notation }
 import ../pasting/labels { Label }
-import ../pasting/sheet { Sheet }
-import ../rules/calendar { Day }
+import ../pasting/pasted { Pasted }
 import ../rules/series { Reading }
-import ../rules/station { Station, Temperature, Weather }
+import ../rules/station { Temperature, Weather }
 import ../rules/units { Units }
 
 // `units` are the invented station's. A pasted one has its own.
 pub data Settings { shows_pasted: Bool = false, seed: Int = 0, units: Units = :metric }
 pub Settings is Json
 
-// Each day is a high, a low and the rain. Without field names, a century is about half a megabyte.
-pub data Pasted {
-  name: Text,
+// This is how a pasted station is written. Each day is a high, a low and the rain, since without
+// field names a century is about half a megabyte. The notation takes two fields because the
+// earliest saves have only the units.
+pub type SavedStation {
+  pub readonly name: Text,
   units: Units,
   first: Int where -100_000 <= it <= 100_000,
   days: List<(Temperature?, Temperature?, Reading?)> where not it.is_empty(),
@@ -22,48 +23,37 @@ pub data Pasted {
   was_last_in_tenths: Bool = false,
 }
 
-pub Pasted is Json
+pub SavedStation is Json
 
-pub fn Pasted.new(name: Str, notation: Notation, sheet: Sheet) -> Pasted {
-  claim result.labels == sheet.labels and result.notation() == notation
-
-  Pasted {
-    name,
-    units: notation.units,
-    first: sheet.first,
-    days: sheet.days.map(day => (day.high, day.low, day.rain)),
-    labels: sheet.labels,
-    was_last_in_tenths: notation == :tenths,
+pub fn SavedStation.new(kept: Pasted) -> SavedStation {
+  SavedStation {
+    name: kept.name,
+    units: kept.notation.units,
+    first: kept.first,
+    days: kept.days.map(day => (day.high, day.low, day.rain)),
+    labels: kept.labels,
+    was_last_in_tenths: kept.notation == :tenths,
   }
 }
 
-// Returns what the latest paste or addition was written in.
-pub fn Pasted.notation(self) -> Notation {
-  if @units == :us { :us } else if @was_last_in_tenths { :tenths } else { :metric }
-}
+pub fn SavedStation.load(self) -> Pasted {
+  claim result.notation.units == @units
 
-// A day outside the record has no readings.
-pub fn Pasted.on(self, day: Int) -> Weather {
-  (high, low, rain) = @days.get(day - @first) else return Weather {}
-  Weather { high, low, rain }
-}
-
-pub fn Pasted.station(self) -> Station {
-  Station(@name, @units, @first, @days.map(((high, low, rain)) => Weather { high, low, rain }))
-}
-
-// What's kept gives back each of the sheet's readings, under its own day and measure, and no other.
-pub proof fn station_has_the_sheet(name: Str, notation: Notation, sheet: Sheet, day: Day) {
-  claim if Pasted(name, notation, sheet) returns kept {
-    if kept.station() returns station {
-      station.units == notation.units
-        and station.highs.on(day) == sheet.on(day).high
-        and station.lows.on(day) == sheet.on(day).low
-        and station.rain.on(day) == sheet.on(day).rain
-    }
+  notation: Notation = if @units == :us {
+    :us
+  } else if @was_last_in_tenths {
+    :tenths
+  } else {
+    :metric
   }
+
+  days = @days.map(((high, low, rain)) => Weather { high, low, rain })
+  Pasted { name: @name, notation, first: @first, days, labels: @labels }
 }
 
-pub proof fn what_is_saved_is_loaded(kept: Pasted) {
-  claim json.try_decode<Pasted>(json.encode(kept)) == kept
+// Together these say that a station comes back from its saved text just as it was.
+pub proof fn what_is_saved_is_loaded(kept: Pasted) { claim SavedStation(kept).load() == kept }
+
+pub proof fn what_is_written_is_read(saved: SavedStation) {
+  claim json.try_decode<SavedStation>(json.encode(saved)) == saved
 }

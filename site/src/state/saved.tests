@@ -3,12 +3,13 @@ import ../rules/examples { day }
 
 test "a station remembers its station columns when it's saved and loaded" {
   kept = station_from("Station,date,high\nAmes,2026-07-01,20")
-  expect json.decode<Pasted>(json.encode(kept)).labels
+  expect json.decode<SavedStation>(json.encode(SavedStation(kept))).load().labels
     == [Label { column: "Station", station: "Ames" }]
 }
 
 test "a station that was saved without them still loads" {
-  kept =
-    json.decode<Pasted>(`{"name":"Old","units":"metric","first":20635,"days":[[200,null,null]]}`)
+  kept = json.decode<SavedStation>(
+    `{"name":"Old","units":"metric","first":20635,"days":[[200,null,null]]}`
+  ).load()
   expect kept.station().highs.on(day("2026-07-01")) == 200 and kept.labels.is_empty()
 }

@@ -1,29 +1,30 @@
 // Which station's readings the page shows.
 import storage
+import ../pasting/pasted { Pasted }
 import ../rules/calendar { Span, day_on, month_around }
 import ../rules/invent { invent }
 import ../rules/units { Units }
-import ./saved { Pasted, Settings }
+import ./saved { SavedStation, Settings }
 
 // The last July of this century is worth a headline.
 pub const first_seed = 2
 
 live settings = storage.slot("settings", Settings { seed: first_seed })
-live pasted = storage.slot<Pasted?>("pasted", none, on.outside_change: note_replacement())
+live stored = storage.slot<SavedStation?>("pasted", none, on.outside_change: note_replacement())
 
 // How often the pasted readings have been replaced, as opposed to added to.
 var replacements = 0
 
-var before_addition: Pasted? = none
+var before_addition: SavedStation? = none
 pub live can_undo = @before_addition is not none
 
 pub live seed = @settings.value.seed
 pub live invented_units = @settings.value.units
-pub live pasted_name = @pasted.value.map(readings => copy readings.name)
+pub live pasted_name = @stored.value.map(readings => copy readings.name)
 pub live shows_pasted = @settings.value.shows_pasted and @pasted_name is not none
 
 // It's none while an invented century is shown.
-pub live shown_readings: Pasted? = if @shows_pasted { @pasted.value } else { none }
+pub live shown_readings: Pasted? = if @shows_pasted { @stored.value?.load() } else { none }
 
 pub live station = if @shown_readings is some(readings) {
   readings.station()
@@ -56,17 +57,16 @@ fn note_replacement() {
 }
 
 pub fn use_readings(readings: Pasted) {
-  // The same readings are no replacement, whatever they were written in.
-  kept = @pasted.value.map(it => Pasted { ..it, was_last_in_tenths: readings.was_last_in_tenths })
-  if kept != readings { note_replacement() }
-  @pasted.set(copy readings)
+  is_same = @stored.value is some(kept) and kept.load().is_same_station(readings)
+  if not is_same { note_replacement() }
+  @stored.set(SavedStation(readings))
   show_pasted(true)
 }
 
 // Returns whether they were added.
 pub fn add_readings(joined: Pasted) -> Bool {
-  before = copy @pasted.value
-  if not amend(joined) { return false }
+  before = copy @stored.value
+  if not amend(SavedStation(joined)) { return false }
   @before_addition = before
   true
 }
@@ -76,9 +76,9 @@ pub fn undo_addition() {
 }
 
 // Returns false, and saves nothing, if another tab has just changed the readings.
-fn amend(readings: Pasted) -> Bool {
-  seen = @pasted.value
-  @pasted.change(it => {
+fn amend(readings: SavedStation) -> Bool {
+  seen = @stored.value
+  @stored.change(it => {
     if it != seen { return false }
     it = copy readings
     true
@@ -87,7 +87,7 @@ fn amend(readings: Pasted) -> Bool {
 
 pub fn forget_readings() {
   note_replacement()
-  @pasted.set(none)
+  @stored.set(none)
 }
 
 pub fn invent_another() { @settings.change(it => it.seed += 1) }

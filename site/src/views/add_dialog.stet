@@ -3,10 +3,10 @@ import widgets/dialog
 import ../pasting/addition { Mismatch, add }
 import ../pasting/cells { DateOrder, Notation }
 import ../pasting/comparison { Difference, compare }
+import ../pasting/pasted { Pasted }
 import ../pasting/sheet { Sheet }
 import ../rules/calendar { Day }
 import ../rules/units { Units }
-import ../state/saved { Pasted }
 import ../words/phrases { day_text, listed }
 import ./paste_dialog { Attempt, NotationField, Preview, TextSource, attempt_to_read, local_day }
 
@@ -16,7 +16,7 @@ type Outcome = empty | needs_order | refused(Text) | ready(sheet: Sheet, joined:
 
 pub view AddDialog(kept: Pasted, edit text: Text, on.accept: Pasted, on.close) {
   var today = local_day()
-  var notation = kept.notation()
+  var notation = kept.notation
   var prefers_new = false
   var order: DateOrder? = none
 
@@ -71,7 +71,8 @@ fn outcome_of(kept: Pasted, attempt: Attempt, notation: Notation, prefers_new: B
   match attempt {
     :empty => :empty
     // Whatever else is wrong with the table, mending that wouldn't help.
-    _ if notation.units != kept.units => :refused(Mismatch.other_units(kept.units).message())
+    _ if notation.units != kept.notation.units =>
+      :refused(Mismatch.other_units(kept.notation.units).message())
     :refused(:unclear_dates) => :needs_order
     :refused(refusal) => :refused(refusal.message())
     :understood(offered) => :ready(
@@ -123,7 +124,7 @@ view Changes(kept: Pasted, offered: Sheet, joined: Pasted, prefers_new: Bool) {
       </strong>
       <ul>
         for i, difference in @found.earliest key i {
-          <li>{difference_text(difference, kept.units)}</li>
+          <li>{difference_text(difference, kept.notation.units)}</li>
         }
       </ul>
     </div>

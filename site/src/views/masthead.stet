@@ -3,10 +3,10 @@ import browser
 import icons { Icon }
 import widgets/dialog
 import ../pasting/download { as_csv }
+import ../pasting/pasted { Pasted }
 import ../rules/invent { town }
 import ../rules/units { Units }
 import ../state/inquiry
-import ../state/saved { Pasted }
 import ../state/source
 import ../state/timeline
 import ./add_dialog { AddDialog }

@@ -6,11 +6,11 @@ import uploads
 import widgets/dialog
 import ../pasting/cells { DateOrder, Notation }
 import ../pasting/columns { cell_at }
+import ../pasting/pasted { Pasted }
 import ../pasting/refusal { Refusal }
 import ../pasting/sheet { Sheet, read_sheet }
 import ../rules/calendar { Day }
 import ../rules/station { Measure, Station }
-import ../state/saved { Pasted }
 import ../state/source
 import ../words/phrases { day_text }
 
