@@ -10,15 +10,30 @@ const days_each_side = 7
 const dates_in_year = 366
 const days_before_month = [0, 31, 60, 91, 121, 152, 182, 213, 244, 274, 305, 335]
 
+// A single day's normal. Its averages are floats, since they're drawn but never added up.
 // Nine highs in ten are at or below `warm_high`, and nine lows in ten at or above `cold_low`.
 // A field is none if the baseline has no such reading at that time of year.
-pub data Normal { mean: F64?, high: F64?, low: F64?, rain: F64?, warm_high: Int?, cold_low: Int? }
+pub data DayNormal {
+  mean: F64?,
+  high: F64?,
+  low: F64?,
+  rain: F64?,
+  warm_high: Int?,
+  cold_low: Int?,
+}
 
 // It's kept as a fraction, so that a run's normal is rounded just once.
 type Average { sum: Int, count: Int }
 
-// `for_runs` has what each date adds to a run, by measure and then by date.
-pub type Normals { by_date: List<Normal>, for_runs: List<List<Average?>> }
+fn average_of(readings: [Int]) -> Average? {
+  if readings.is_empty() { none } else { Average { sum: readings.sum(), count: readings.size } }
+}
+
+fn Average.to_float(self) -> F64 { F64(@sum) / F64(@count) }
+
+// `for_single_days` has each date's normal. `for_runs` has, for each measure, what each date adds
+// to the normal of two days or more.
+pub type Normals { for_single_days: List<DayNormal>, for_runs: List<List<Average?>> }
 
 // Returns a day's place in a leap year, so that 1 March has the same place in every year.
 fn place_in_year(day: Day) -> Int {
@@ -29,13 +44,13 @@ fn place_in_year(day: Day) -> Int {
 pub fn Normals.new(station: Station, baseline: Span) -> Normals {
   var days_by_date = List.filled(dates_in_year, List<Int>())
   for day in baseline.first..=baseline.last { days_by_date[place_in_year(day)].push(day) }
-  by_date =
-    List.filled_by(dates_in_year, place => normal_of(station, days_near(days_by_date, place)))
+  for_single_days =
+    List.filled_by(dates_in_year, place => day_normal_of(station, days_near(days_by_date, place)))
   for_runs = Measure.all.map(measure => List.filled_by(dates_in_year, place => {
     average_for_runs(station.series(measure), days_by_date, place)
   }))
 
-  Normals { by_date, for_runs }
+  Normals { for_single_days, for_runs }
 }
 
 // Only a date that has no reading of its own takes in those near it.
@@ -45,7 +60,7 @@ fn average_for_runs(series: Series, days_by_date: [List<Int>], place: Int) -> Av
     readings = readings_on(series, days_near(days_by_date, place))
   }
 
-  if readings.is_empty() { none } else { Average { sum: readings.sum(), count: readings.size } }
+  average_of(readings)
 }
 
 fn days_near(days_by_date: [List<Int>], place: Int) -> List<Int> {
@@ -57,14 +72,15 @@ fn days_near(days_by_date: [List<Int>], place: Int) -> List<Int> {
   days
 }
 
-fn normal_of(station: Station, days: [Int]) -> Normal {
+fn day_normal_of(station: Station, days: [Int]) -> DayNormal {
   highs = readings_on(station.highs, days)
   lows = readings_on(station.lows, days)
-  Normal {
-    mean: average(readings_on(station.series(:mean), days)).map(sum => sum / 2.0),
-    high: average(highs),
-    low: average(lows),
-    rain: average(readings_on(station.rain, days)),
+  highs_plus_lows = readings_on(station.series(:mean), days)
+  DayNormal {
+    mean: average_of(highs_plus_lows).map(sum => sum.to_float() / 2.0),
+    high: average_of(highs)?.to_float(),
+    low: average_of(lows)?.to_float(),
+    rain: average_of(readings_on(station.rain, days))?.to_float(),
     warm_high: nth_lowest(highs, highs.size - 1 - highs.size / 10),
     cold_low: nth_lowest(lows, lows.size / 10),
   }
@@ -86,13 +102,9 @@ pub fn nth_lowest(readings: [Int], position: Int) -> Int? {
   none
 }
 
-fn average(readings: [Int]) -> F64? {
-  if readings.is_empty() { none } else { F64(readings.sum()) / F64(readings.size) }
-}
+pub fn Normals.on(self, day: Day) -> DayNormal { @for_single_days[place_in_year(day)] }
 
-pub fn Normals.on(self, day: Day) -> Normal { @by_date[place_in_year(day)] }
-
-fn Normal.measure(self, measure: Measure) -> F64? {
+fn DayNormal.measure(self, measure: Measure) -> F64? {
   match measure {
     :mean => @mean
     :high => @high

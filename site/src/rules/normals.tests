@@ -29,9 +29,9 @@ test "the outer band leaves out one reading in ten at each end" {
   three = mild_station(two_years, [(dates("2001-06-10", "2001-06-12"), extreme)])
   four = mild_station(two_years, [(dates("2001-06-10", "2001-06-13"), extreme)])
   expect Normals(three, two_years).on(day("2001-06-11"))
-    is Normal { warm_high: some(200), cold_low: some(100), .. }
+    is DayNormal { warm_high: some(200), cold_low: some(100), .. }
   expect Normals(four, two_years).on(day("2001-06-11"))
-    is Normal { warm_high: some(400), cold_low: some(-50), .. }
+    is DayNormal { warm_high: some(400), cold_low: some(-50), .. }
 }
 
 test "a standard baseline has to lie within the record" {

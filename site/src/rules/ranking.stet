@@ -3,11 +3,12 @@ import ./calendar { Day, Span, year_of }
 import ./series { Series, divide_rounded }
 import ./station { Measure, Station }
 
-// How many missing days are too many, for a temperature.
-pub table Tolerance | label: Str      | percent: Int {
-  strict            | "None"          | 0
-  usual             | "A few"         | 10
-  lenient           | "Twice as many" | 20
+// How many missing days are too many, for a temperature. A run may lack `percent` of its days, but
+// no more than `days_a_year`, and may reach `days_beyond` either end of the readings.
+pub table Tolerance | label: Str      | percent: Int | days_a_year: Int | days_beyond: Int {
+  strict            | "None"          | 0            | 0                | 0
+  usual             | "A few"         | 10           | 10               | 10
+  lenient           | "Twice as many" | 20           | 20               | 20
 }
 
 // One year's dates. They belong to the year in which they begin.
@@ -32,7 +33,7 @@ pub fn most_missing(measure: Measure, tolerance: Tolerance, span: Span) -> Int {
   }
 
   if measure == :rain { return 0 }
-  min(span.days() * tolerance.percent / 100, span.days().ceil_div(366) * tolerance.percent)
+  min(span.days() * tolerance.percent / 100, span.days().ceil_div(366) * tolerance.days_a_year)
 }
 
 // It's none if too many days are missing. Forty years' allowances add up to a whole year, so only
@@ -40,7 +41,7 @@ pub fn most_missing(measure: Measure, tolerance: Tolerance, span: Span) -> Int {
 pub fn figure_of(series: Series, measure: Measure, tolerance: Tolerance, span: Span) -> Int? {
   claim (result is none)
     == (series.tally(span).missing > most_missing(measure, tolerance, span)
-      or series.overhang(span) > tolerance.percent)
+      or series.overhang(span) > tolerance.days_beyond)
   claim if measure != :rain and result is some(mean) {
     readings = series.tally(span).measured * measure.readings_a_day
     2 * (mean * readings - series.tally(span).sum).abs() <= readings
@@ -55,7 +56,7 @@ pub fn figure_of(series: Series, measure: Measure, tolerance: Tolerance, span: S
 
   tally = series.tally(span)
   if tally.missing > most_missing(measure, tolerance, span) { return none }
-  if series.overhang(span) > tolerance.percent { return none }
+  if series.overhang(span) > tolerance.days_beyond { return none }
   if measure == :rain { return tally.sum }
   divide_rounded(tally.sum, tally.measured * measure.readings_a_day)
 }
@@ -222,7 +223,7 @@ fn rank_runs(series: Series, measure: Measure, tolerance: Tolerance, runs: [Run]
   claim every year in result.left_out {
     year.missing == series.tally(year.run.span).missing
       and (year.missing > most_missing(measure, tolerance, year.run.span)
-        or series.overhang(year.run.span) > tolerance.percent)
+        or series.overhang(year.run.span) > tolerance.days_beyond)
   }
 
   var ranking = Ranking {}

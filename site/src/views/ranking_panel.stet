@@ -158,7 +158,7 @@ fn rule_sentence() -> Text {
 
 // For a year or less, the allowance already says this.
 fn overhang_sentence() -> Text {
-  days = inquiry.tolerance.percent
+  days = inquiry.tolerance.days_beyond
   if most_missing(inquiry.measure, inquiry.tolerance, inquiry.selection) <= days { return "" }
   " It’s also left out if it reaches more than {days_text(days)} beyond the readings."
 }
