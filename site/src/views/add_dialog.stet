@@ -8,7 +8,8 @@ import ../pasting/sheet { Sheet }
 import ../rules/calendar { Day }
 import ../rules/units { Units }
 import ../words/phrases { day_text, listed }
-import ./paste_dialog { Attempt, NotationField, Preview, TextSource, attempt_to_read, local_day }
+import ./table_input { Attempt, NotationField, TextSource, attempt_to_read, local_day }
+import ./table_preview { Preview }
 
 const most_dates_named = 5
 
