@@ -10,59 +10,8 @@ import ./station { Measure, Station, Weather }
 // It begins and ends partway through a year, and 1900 wasn't a leap year.
 const record = dates("1895-11-20", "1904-03-10")
 
-// There are few values, so that ties are common.
-fn noisy_station(seed: Int) -> Station {
-  var rng = random.new(seed), days = List<Weather>()
-  for _ in 0..record.days() {
-    days.push(
-      if rng.chance(0.03) {
-        Weather {}
-      } else {
-        Weather { high: rng.below(6), low: -rng.below(6), rain: rng.below(3) }
-      }
-    )
-  }
-
-  Station("Noisy", :metric, record.first, days)
-}
-
-// Returns the rain on each of the selection's dates, beginning in this year.
-fn rain_in(station: Station, selection: Span, year: Int) -> List<Int?> {
-  (from, to) = (date_of(selection.first), date_of(selection.last))
-  var readings = List<Int?>()
-  for day in record.first - 400..=record.last + 400 {
-    date = date_of(day)
-    place: (Int, Int, Int) = (date.year - year, date.month, date.day)
-    if (0, from.month, from.day) <= place <= (to.year - from.year, to.month, to.day) {
-      readings.push(station.rain.on(day))
-    }
-  }
-
-  readings
-}
-
-test "a ranking of rain has just the complete years, with their totals" {
-  station = noisy_station(each(1, 2, 3))
-  selection = each(
-    dates("1899-12-28", "1900-01-04"),
-    dates("1896-02-29", "1896-03-12"),
-    dates("1900-02-25", "1900-03-02"),
-    dates("1904-02-20", "1904-02-29"),
-    dates("1901-11-18", "1901-11-22"),
-  )
-  var expected = List<(Int, Int)>()
-  for year in 1895..=1904 {
-    readings = rain_in(station, selection, year)
-    if not readings.has(none) {
-      expected.push((year, readings.sum(reading => reading else 0)))
-    }
-  }
-
-  expect rank(station, :rain, :lenient, selection).ranked.map(it => (it.run.year, it.figure))
-    == expected
-}
-
-// Each instrument fails by itself, so a day may have a high and no low.
+// There are few values, so that ties are common. Each instrument fails by itself, so a day may have
+// a high and no low.
 fn patchy_days(seed: Int) -> List<Weather> {
   var rng = random.new(seed), days = List<Weather>()
   gaps = [0.002, 0.015, 0.03, 0.06, 0.12][rng.below(5)]
@@ -149,11 +98,15 @@ test "any dates are ranked as the plain model ranks them" (seed: Int) {
 test "leap days, whole months and the record's ends are ranked as the plain model ranks them" {
   selection = each(
     dates("1896-02-29", "1896-02-29"),
+    dates("1896-02-29", "1896-03-12"),
     dates("1896-02-29", "1897-02-28"),
     dates("1896-02-01", "1896-02-28"),
     dates("1904-02-20", "1904-02-29"),
     dates("1900-02-01", "1900-02-28"),
+    dates("1900-02-25", "1900-03-02"),
     dates("1899-12-01", "1900-02-28"),
+    dates("1899-12-28", "1900-01-04"),
+    dates("1901-11-18", "1901-11-22"),
     dates("1895-11-20", "1896-03-10"),
     dates("1900-03-10", "1900-11-20"),
     dates("1900-03-11", "1900-11-19"),

@@ -49,10 +49,6 @@ pub fn Series.overhang(self, span: Span) -> Int {
 // Returns how many of the readings come before this day.
 fn Series.position(self, day: Int) -> Int { (day - @first).clamp(0, @readings.size) }
 
-pub fn Series.during(self, span: Span) -> [Reading?] {
-  @readings[@position(span.first)..@position(span.last + 1)]
-}
-
 // Returns the part of a span from its first reading to its last.
 pub fn Series.measured_part(self, span: Span) -> Span? {
   claim if result is some(part) {
@@ -79,10 +75,12 @@ pub spec fn Series.missing_over(self, first: Day, last: Day) -> Int {
   range_list(first, last + 1).count(day => @on(day) is none)
 }
 
+// The running totals add up a slice of the readings, so the proof of `tally` needs this to get from
+// there to the days.
 proof fn slice_has_the_days(series: Series, first: Day, last: Day) {
   require first <= last
 
-  spec slice = series.during(Span { first, last })
+  spec slice = series.readings[series.position(first)..series.position(last + 1)]
   claim slice.sum(amount) == series.sum_over(first, last)
   claim slice.count(is_measured) + series.missing_over(first, last) == last - first + 1
 
@@ -92,9 +90,6 @@ proof fn slice_has_the_days(series: Series, first: Day, last: Day) {
 }
 
 pub fn Series.tally(self, span: Span) -> Tally {
-  claim result.sum == @during(span).sum(amount)
-  claim result.measured == @during(span).count(is_measured)
-
   // These go by the days themselves, so a slip in `position` or `amount` can't hide in them.
   claim result.sum == @sum_over(span.first, span.last)
   claim result.missing == @missing_over(span.first, span.last)

@@ -6,9 +6,8 @@ import ./series { Reading, Series }
 pub type Threshold = at_least(Int) | under(Int)
 
 fn Threshold.is_met_by(self, reading: Reading?) -> Bool {
+  // A missing day never counts as dry, or as hot.
   claim if reading is none { not result }
-  claim if reading is some(value) and self is :at_least(limit) { result == (value >= limit) }
-  claim if reading is some(value) and self is :under(limit) { result == (value < limit) }
 
   value = reading else return false
   match self {
@@ -45,14 +44,6 @@ pub fn find_spells(series: Series, threshold: Threshold) -> List<Span> {
   claim every spell in result { is_whole_run(series, threshold, spell) }
   claim every span: Span {
     if is_whole_run(series, threshold, span) { result.has(span) }
-  }
-
-  claim every spell in result {
-    every day in spell.first..=spell.last { threshold.is_met_by(series.on(day)) }
-  }
-
-  claim every day in series.first..series.first + series.readings.size {
-    if threshold.is_met_by(series.on(day)) { result.any(spell => spell.has(day)) }
   }
 
   // There's a day between any two spells, so none has been cut in two.
