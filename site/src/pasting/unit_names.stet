@@ -9,6 +9,9 @@ const fahrenheit_words = "f degf tempf temperaturef fahrenheit"
 const millimeter_words = "mm millimeter millimeters millimetre millimetres"
 const inch_words = "ins inch inches"
 
+const metric_words = words_in("{celsius_words} {millimeter_words}")
+const us_words = words_in("{fahrenheit_words} {inch_words}")
+
 pub const degree_words = "{celsius_words} {fahrenheit_words}"
 pub const depth_words = "{millimeter_words} {inch_words}"
 
@@ -37,13 +40,14 @@ pub fn names_other_units(cell: Str, setting: Setting, notation: Notation) -> Boo
 
 fn units_named(cell: Str, setting: Setting) -> Named {
   text = cell.replace("℃", " c").replace("℉", " f")
+  words = words_in(text)
 
   // Words count in a heading and in a note.
   var named = Named {
-    metric: has_any(text, "{celsius_words} {millimeter_words}"),
-    us: has_any(text, "{fahrenheit_words} {inch_words}") or has_word_in_for_inches(text),
-    tenths: has_any(text, "tenths"),
-    unsupported: has_any(text, "cm hundredths"),
+    metric: words.any(word => metric_words.has(word)),
+    us: words.any(word => us_words.has(word)) or words.last() == "in" or has_in_before_slash(text),
+    tenths: words.has("tenths"),
+    unsupported: words.has("cm") or words.has("hundredths"),
   }
 
   // Signs and fractions count only in a heading. In a note, "0,1 mm" may be a total and "1/10" a
@@ -58,7 +62,7 @@ fn units_named(cell: Str, setting: Setting) -> Named {
   }
 
   // Beside any word or sign, "0.1" and "0.01" count in both, even as part of a longer number.
-  if named != Named {} or not words_in(text).is_empty() {
+  if named != Named {} or not words.is_empty() {
     if text.contains("0.1") { named.tenths = true }
     if text.contains("0.01") { named.unsupported = true }
   }
@@ -68,11 +72,10 @@ fn units_named(cell: Str, setting: Setting) -> Named {
 
 fn is_figure(cell: Str) -> Bool { read_cell(cell, :temperature, :metric) != :unreadable }
 
-// The word "in" is inches if it's the last one, or comes just before a slash, as in "in/day".
-fn has_word_in_for_inches(text: Str) -> Bool {
+// It's true of "in/day", but not of "rain/day".
+fn has_in_before_slash(text: Str) -> Bool {
   parts = text.split('/').list()
-  words_in(text).last() == "in"
-    or parts[..parts.size - 1].any(part => part.ends_with("in") and words_in(part).last() == "in")
+  parts[..parts.size - 1].any(part => part.ends_with("in") and words_in(part).last() == "in")
 }
 
 // The rain's heading gives inches by a mark, or by an "in" that punctuation closes off. An "in"
