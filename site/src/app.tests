@@ -1,7 +1,7 @@
 import test_tabs { css, open_tab }
 import ./pasting/sample_tables { daily_table }
 import ./rules/examples { dates }
-import ./views/page_steps { rank_by, select_dates }
+import ./views/page_steps { open_with, rank_by, select_dates }
 
 with test_tabs
 
@@ -11,6 +11,21 @@ test "the page opens on the last July of an invented century" {
   expect tab.name_of(css(".chart")).ends_with("16 Apr – 15 Oct 2026")
   tab.click("Copy this")
   expect (tab.copied() else "").contains("(invented): July 2026")
+}
+
+test "the example in README.md gets the answer that's shown there" {
+  tab = open_with("""
+    date,high,low,rain
+    2023-07-01,24,14,0
+    2024-07-01,31,19,0
+    2025-07-01,26,,4.5
+    2026-07-01,29,17,2
+    """)
+  expect tab.texts(css(".rarity, .headline, .details")) == [
+    "Not enough readings to say",
+    "1 Jul 2026 was the 2nd warmest of 3 years",
+    "The mean temperature was 23.0 °C, which is 0.7 °C above the 2023–2026 normal. Among the ranked years, these dates were last warmer in 2024, at 25.0 °C. Missing days keep 2025 out of the ranking.",
+  ]
 }
 
 test "the page fits a phone" {
