@@ -58,6 +58,7 @@ pub fn find_spells(series: Series, threshold: Threshold) -> List<Span> {
 
   var spells = List<Span>()
   for day in series.first..series.first + series.readings.size {
+    // The day before a spell doesn't qualify. Nor does the day after it, once that's been seen.
     invariant every spell in spells {
       spell.last < day and not qualifies(series, threshold, spell.first - 1)
     }
